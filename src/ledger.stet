@@ -1,0 +1,105 @@
+// All that a region knows about one month: a log of records, and an index that answers from them.
+import ./history { Article, History }
+import ./readers { Identity, Readers }
+import ./records { Grant, Record, are_joined, was_granted }
+
+pub type Ledger {
+  pub readonly log: List<Record>,
+  readers: Readers,
+  histories: Map<Identity, History>,  // Each is kept under its reader's leader.
+}
+  // The index says exactly what the log does.
+  claim every a: Identity, b: Identity { @is_same_reader(a, b) == are_joined(@log, a, b) }
+  claim every identity: Identity, article: Article {
+    @can_read(identity, article) == was_granted(@log, identity, article, :credit)
+  }
+  claim every identity: Identity, article: Article {
+    @is_gifted(identity, article) == was_granted(@log, identity, article, :gift)
+  }
+
+pub fn Ledger.new() -> Ledger {
+  claim result.log.is_empty()
+
+  Ledger { log: [], readers: Readers(), histories: Map() }
+}
+
+pub fn Ledger.is_same_reader(self, a: Identity, b: Identity) -> Bool {
+  @readers.leader(a) == @readers.leader(b)
+}
+
+pub fn Ledger.can_read(self, identity: Identity, article: Article) -> Bool {
+  @histories.get(@readers.leader(identity)) is some(history) and history.has(article)
+}
+
+pub fn Ledger.is_gifted(self, identity: Identity, article: Article) -> Bool {
+  @histories.get(@readers.leader(identity)) is some(history) and history.gifted.has(article)
+}
+
+// The articles that have used one of the reader's credits.
+pub fn Ledger.charged(self, identity: Identity) -> Set<Article> {
+  claim every article: Article {
+    result.has(article) == (@can_read(identity, article) and not @is_gifted(identity, article))
+  }
+
+  if @histories.get(@readers.leader(identity)) is some(history) { history.charged } else { Set() }
+}
+
+pub fn Ledger.credits_used(self, identity: Identity) -> Size {
+  claim result == @charged(identity).size
+
+  if @histories.get(@readers.leader(identity)) is some(history) {
+    history.credits_used()
+  } else {
+    0
+  }
+}
+
+// Whether the record would add nothing. It needn't be in the log, if others there imply it.
+pub fn Ledger.knows(self, record: Record) -> Bool {
+  match record {
+    :grant(grant) => match grant.payment {
+      :credit => @can_read(grant.identity, grant.article)
+      :gift => @is_gifted(grant.identity, grant.article)
+    }
+    :sign_in(browser, account) => @is_same_reader(browser, account)
+  }
+}
+
+pub fn Ledger.add(edit self, record: Record) {
+  // A repeat changes nothing.
+  claim if (old self).knows(record) {
+    identical(self, old self)
+  } else {
+    @log == old @log + [record]
+  }
+
+  claim @knows(record)
+
+  if @knows(record) { return }
+
+  match record {
+    :grant(grant) => @add_grant(grant)
+    :sign_in(browser, account) => @add_sign_in(browser, account)
+  }
+}
+
+fn Ledger.add_grant(edit self, grant: Grant) {
+  claim @log == old @log + [Record.grant(grant)]
+  claim @knows(:grant(grant))
+
+  edit history = @histories.get_or_insert(@readers.leader(grant.identity), History())
+  history.add(grant.article, grant.payment)
+  @log.push(:grant(grant))
+}
+
+fn Ledger.add_sign_in(edit self, browser: Identity, account: Identity) {
+  require not @is_same_reader(browser, account)
+
+  claim @log == old @log + [Record.sign_in(browser, account)]
+  claim @is_same_reader(browser, account)
+
+  join = @readers.join(browser, account)
+  absorbed = @histories.swap_remove(join.absorbed) else History()
+  @histories.get_or_insert(join.kept, History()).absorb(absorbed)
+  @log.push(:sign_in(browser, account))
+}

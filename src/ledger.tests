@@ -1,0 +1,39 @@
+import random
+import ./model
+import ./samples { SampleRecord, Story, visitors }
+
+fn ledger_of(records: [SampleRecord]) -> Ledger {
+  var ledger = Ledger()
+  for sample in records { ledger.add(sample.record()) }
+  ledger
+}
+
+test "a sign-in joins two histories, and what both opened is charged once" {
+  ledger = ledger_of([
+    :opened(:anonymous(:phone), :tides, :credit),
+    :opened(:anonymous(:phone), :vote, :credit),
+    :opened(:signed_in(:ann), :tides, :credit),
+    :signed_in(:phone, :ann),
+  ])
+  expect ledger.credits_used(Identity("ann")) == 2
+  expect ledger.can_read(Identity("ann"), Article("vote"))
+  expect not ledger.can_read(Identity("bob"), Article("vote"))
+}
+
+test "a ledger matches the model, in any order and with repeats" (
+  records: List<SampleRecord>,
+  seed: u8,
+) {
+  var arrivals = records + records, rng = random.new(seed)
+  rng.shuffle(edit arrivals)
+  ledger = ledger_of(arrivals)
+  expect ledger.log.size <= records.size
+
+  for visitor in visitors() {
+    expect ledger.credits_used(visitor.identity()) == model.credits_used(records, visitor)
+    for story in Story.all {
+      expect ledger.can_read(visitor.identity(), story.article())
+        == model.has_opened(records, visitor, story)
+    }
+  }
+}

@@ -1,0 +1,30 @@
+// A slow model of one month, written from the spec's words. It shares no logic with the program.
+import ./samples { SampleRecord, Story, Visitor }
+
+// Everyone whom sign-ins connect to the visitor.
+fn same_reader(records: [SampleRecord], visitor: Visitor) -> Set<Visitor> {
+  var found = Set.of([visitor])
+  for _ in records {
+    for record in records {
+      :signed_in(browser, account) = record else continue
+      pair: List<Visitor> = [:anonymous(browser), :signed_in(account)]
+      if pair.any(each => found.has(each)) { found.extend(pair) }
+    }
+  }
+
+  found
+}
+
+pub fn has_opened(records: [SampleRecord], visitor: Visitor, story: Story) -> Bool {
+  same_reader(records, visitor).any(each => {
+    records.has(:opened(each, story, :credit)) or records.has(:opened(each, story, :gift))
+  })
+}
+
+pub fn credits_used(records: [SampleRecord], visitor: Visitor) -> Int {
+  reader = same_reader(records, visitor)
+  Story.all.count(story => {
+    reader.any(each => records.has(:opened(each, story, :credit)))
+      and not reader.any(each => records.has(:opened(each, story, :gift)))
+  })
+}

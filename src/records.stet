@@ -1,0 +1,39 @@
+// What regions tell each other, and what a month's records mean.
+import ./history { Article, Payment }
+import ./readers { Identity }
+
+pub data Grant { identity: Identity, article: Article, payment: Payment }
+pub type Record = grant(Grant) | sign_in(browser: Identity, account: Identity)
+
+// Whether a chain of sign-ins leads from one identity to the other.
+pub spec fn are_joined(log: [Record], a: Identity, b: Identity) -> Bool {
+  last = log.last() else return a == b
+  earlier = log[..log.size - 1]
+  match last {
+    :grant(_) => are_joined(earlier, a, b)
+    :sign_in(browser, account) => are_joined(earlier, a, b)
+      or (are_joined(earlier, a, browser) and are_joined(earlier, b, account))
+      or (are_joined(earlier, a, account) and are_joined(earlier, b, browser))
+  }
+}
+
+// Whether the reader was granted the article, under any of their identities, for this payment or a
+// better one. So with `:credit` any grant counts, and with `:gift` only a gift does.
+pub spec fn was_granted(
+  log: [Record],
+  identity: Identity,
+  article: Article,
+  payment: Payment,
+) -> Bool {
+  last = log.last() else return false
+  earlier = log[..log.size - 1]
+  was_granted(earlier, identity, article, payment) or match last {
+    :grant(grant) => grant.article == article
+      and are_joined(earlier, identity, grant.identity)
+      and (grant.payment == :gift or payment == :credit)
+    :sign_in(browser, account) => (are_joined(earlier, identity, browser)
+        and was_granted(earlier, account, article, payment))
+      or (are_joined(earlier, identity, account)
+        and was_granted(earlier, browser, article, payment))
+  }
+}
