@@ -1,4 +1,6 @@
 // All that a region knows about one month: a log of records, and an index that answers from them.
+part proofs/agreement
+
 import ./history { Article, History }
 import ./readers { Identity, Readers }
 import ./records { Grant, Record, are_joined, was_granted }
@@ -65,6 +67,36 @@ pub fn Ledger.knows(self, record: Record) -> Bool {
   }
 }
 
+// Whether every article, gift and sign-in that `other` knows of is known here too.
+pub spec fn Ledger.covers(self, other: Ledger) -> Bool {
+  (every a: Identity, b: Identity {
+    if other.is_same_reader(a, b) { @is_same_reader(a, b) }
+  })
+    and (every identity: Identity, article: Article {
+      if other.can_read(identity, article) { @can_read(identity, article) }
+    })
+    and (every identity: Identity, article: Article {
+      if other.is_gifted(identity, article) { @is_gifted(identity, article) }
+    })
+}
+
+// Takes in records from elsewhere, which may be repeats and may come in any order.
+pub fn Ledger.merge(edit self, records: [Record]) {
+  claim @covers(old self)
+  claim every record in records { @knows(record) }
+
+  // No record is made up.
+  claim every record in @log { (old @log).has(record) or records.has(record) }
+
+  for at, record in records {
+    invariant @covers(old self)
+    invariant every done in records[..at] { @knows(done) }
+    invariant every each in @log { (old @log).has(each) or records.has(each) }
+
+    @add(record)
+  }
+}
+
 pub fn Ledger.add(edit self, record: Record) {
   // A repeat changes nothing.
   claim if (old self).knows(record) {
@@ -74,6 +106,7 @@ pub fn Ledger.add(edit self, record: Record) {
   }
 
   claim @knows(record)
+  claim @covers(old self)
 
   if @knows(record) { return }
 

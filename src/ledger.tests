@@ -37,3 +37,18 @@ test "a ledger matches the model, in any order and with repeats" (
     }
   }
 }
+
+test "ledgers that swap logs both know all that either did" (
+  in_east: List<SampleRecord>,
+  in_west: List<SampleRecord>,
+) {
+  var east = ledger_of(in_east), west = ledger_of(in_west)
+  east.merge(west.log)
+  west.merge(east.log)
+
+  for visitor in visitors() {
+    expected = model.credits_used(in_east + in_west, visitor)
+    expect east.credits_used(visitor.identity()) == expected
+    expect west.credits_used(visitor.identity()) == expected
+  }
+}

@@ -1,0 +1,44 @@
+// Why ledgers agree once each has taken in the other's log, whatever order their own logs are in.
+part of ledger
+
+pub proof fn ledgers_agree(east: Ledger, west: Ledger, identity: Identity) {
+  require every record in east.log { west.knows(record) }
+  require every record in west.log { east.knows(record) }
+
+  claim every article: Article {
+    east.can_read(identity, article) == west.can_read(identity, article)
+  }
+
+  claim east.credits_used(identity) == west.credits_used(identity)
+
+  knowing_the_log_is_enough(east, west)
+  knowing_the_log_is_enough(west, east)
+  prove east.charged(identity) == west.charged(identity)
+}
+
+// A ledger holds nothing beyond what its log implies.
+pub proof fn knowing_the_log_is_enough(ledger: Ledger, other: Ledger) {
+  require every record in other.log { ledger.knows(record) }
+
+  claim ledger.covers(other)
+
+  knows_what_follows(ledger, other.log)
+}
+
+proof fn knows_what_follows(ledger: Ledger, log: [Record]) {
+  require every record in log { ledger.knows(record) }
+
+  claim every a: Identity, b: Identity {
+    if are_joined(log, a, b) { ledger.is_same_reader(a, b) }
+  }
+
+  claim every identity: Identity, article: Article {
+    if was_granted(log, identity, article, :credit) { ledger.can_read(identity, article) }
+  }
+
+  claim every identity: Identity, article: Article {
+    if was_granted(log, identity, article, :gift) { ledger.is_gifted(identity, article) }
+  }
+
+  if log.size > 0 { knows_what_follows(ledger, log[..log.size - 1]) }
+}
