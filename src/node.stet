@@ -1,0 +1,84 @@
+// The rules that one region's paywall follows. A node never waits for another.
+import ./access { Verdict }
+import ./gift_links { GiftKey, GiftLink }
+import ./history { Article }
+import ./ledger { Ledger }
+import ./months { Month }
+import ./readers { Identity }
+import ./records { Grant, Record }
+
+// The same in every region.
+pub data Policy { allowance: Size, gift_key: GiftKey }
+
+pub data Request { identity: Identity, article: Article, link: GiftLink? = none }
+
+// Each month has its own ledger, and only the current one decides anything.
+pub type Node {
+  pub readonly policy: Policy,
+  pub readonly month: Month,
+  pub readonly ledgers: Map<Month, Ledger>,
+}
+  claim @ledgers.has(@month)
+
+pub fn Node.new(take policy: Policy, month: Month) -> Node {
+  var ledgers = Map<Month, Ledger>()
+  ledgers[month] = Ledger()
+  Node { policy, month, ledgers }
+}
+
+pub fn Node.current(self) -> read Ledger { @ledgers[@month] }
+
+pub fn Node.credits_left(self, identity: Identity) -> Size {
+  access.credits_left(@current(), @policy.allowance, identity)
+}
+
+pub fn Node.make_gift_link(self, article: Article) -> GiftLink {
+  gift_links.sign(@policy.gift_key, article)
+}
+
+// A request whose link is for another article, or is forged, is an ordinary one.
+pub fn Policy.is_gift(self, request: Request) -> Bool {
+  request.link is some(link) and link.opens(@gift_key, request.article)
+}
+
+pub fn Node.open(edit self, request: Request) -> Verdict {
+  spec before = old @ledgers[@month]
+  spec identity = request.identity
+  spec article = request.article
+
+  // Only a new article is refused, and only when there's no gift and no credit.
+  claim (result == :refused)
+    == (not (old @policy).is_gift(request)
+      and not before.can_read(identity, article)
+      and before.credits_used(identity) >= old @policy.allowance)
+  claim (result == :gifted) == (old @policy).is_gift(request)
+  claim (result == :charged)
+    == (result != :refused and result != :gifted and not before.can_read(identity, article))
+  claim if result == :refused or result == :reopened { identical(@current(), before) }
+  claim if result != :refused { @current().can_read(identity, article) }
+  claim if result == :gifted { @current().is_gifted(identity, article) }
+
+  // Nobody loses an article, and the only new charge is one that the verdict admits to.
+  claim @month == old @month and @current().covers(before)
+  claim every who: Identity, what: Article {
+    if @current().charged(who).has(what) and not before.charged(who).has(what) {
+      result == :charged and what == article and before.is_same_reader(who, identity)
+    }
+  }
+
+  is_gift = @policy.is_gift(request)
+  edit ledger = @ledgers[@month]
+  verdict = access.decide(ledger, @policy.allowance, request.identity, request.article, is_gift)
+  if verdict.payment() is some(payment) {
+    ledger.add(:grant(Grant { identity: request.identity, article: request.article, payment }))
+  }
+
+  verdict
+}
+
+pub fn Node.sign_in(edit self, browser: Identity, account: Identity) {
+  claim @month == old @month and @current().covers(old @ledgers[@month])
+  claim @current().is_same_reader(browser, account)
+
+  @ledgers[@month].add(:sign_in(browser, account))
+}

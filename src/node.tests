@@ -1,0 +1,49 @@
+const january: Month = 2027 * 12
+
+fn new_node() -> Node {
+  Node(Policy { allowance: 2, gift_key: "the newspaper's key" }, january)
+}
+
+fn Node.read(edit self, identity: Str, article: Str, link: GiftLink? = none) -> Verdict {
+  @open(Request { identity: Identity(identity), article: Article(article), link })
+}
+
+test "a reader gets their allowance, and can reopen those articles after it's gone" {
+  var node = new_node()
+  expect node.read("ann", "tides") == :charged
+  expect node.read("ann", "tides") == :reopened
+  expect node.credits_left(Identity("ann")) == 1
+  expect node.read("ann", "vote") == :charged
+  expect node.read("ann", "opera") == :refused
+  expect node.read("ann", "tides") == :reopened
+  expect node.read("bob", "opera") == :charged
+}
+
+test "a gift link from another region works with no credits left, for its own article only" {
+  var node = new_node()
+  link = new_node().make_gift_link(Article("opera"))
+  _ = node.read("ann", "tides")
+  _ = node.read("ann", "vote")
+  expect node.read("ann", "chess", link) == :refused
+  expect node.read("ann", "opera", link) == :gifted
+  expect node.read("ann", "opera") == :reopened
+}
+
+test "a gift gives back the credit that its article had used" {
+  var node = new_node()
+  _ = node.read("ann", "tides")
+  expect node.read("ann", "tides", node.make_gift_link(Article("tides"))) == :gifted
+  expect node.credits_left(Identity("ann")) == 2
+}
+
+test "a sign-in that puts a reader over the limit takes nothing back" {
+  var node = new_node()
+  for article in ["tides", "vote"] { _ = node.read("anon-1", article) }
+  for article in ["vote", "opera"] { _ = node.read("ann", article) }
+  node.sign_in(Identity("anon-1"), Identity("ann"))
+
+  expect node.current().credits_used(Identity("ann")) == 3
+  expect node.credits_left(Identity("ann")) == 0
+  for article in ["tides", "vote", "opera"] { expect node.read("ann", article) == :reopened }
+  expect node.read("anon-1", "chess") == :refused
+}
