@@ -7,6 +7,9 @@ import ./months { Month }
 import ./readers { Identity }
 import ./records { Grant, Record }
 
+// Last month is kept for the sake of regions whose clocks are behind.
+const past_months_kept = 1
+
 // The same in every region.
 pub data Policy { allowance: Size, gift_key: GiftKey }
 
@@ -19,6 +22,8 @@ pub type Node {
   pub readonly ledgers: Map<Month, Ledger>,
 }
   claim @ledgers.has(@month)
+  // Old months are dropped, and a late record doesn't bring one back.
+  claim every month, _ in @ledgers { month >= @month - past_months_kept }
 
 pub fn Node.new(take policy: Policy, month: Month) -> Node {
   var ledgers = Map<Month, Ledger>()
@@ -27,6 +32,8 @@ pub fn Node.new(take policy: Policy, month: Month) -> Node {
 }
 
 pub fn Node.current(self) -> read Ledger { @ledgers[@month] }
+
+pub fn Node.oldest_month(self) -> Int { @month - past_months_kept }
 
 pub fn Node.credits_left(self, identity: Identity) -> Size {
   access.credits_left(@current(), @policy.allowance, identity)
@@ -57,6 +64,7 @@ pub fn Node.open(edit self, request: Request) -> Verdict {
   claim if result == :refused or result == :reopened { identical(@current(), before) }
   claim if result != :refused { @current().can_read(identity, article) }
   claim if result == :gifted { @current().is_gifted(identity, article) }
+  claim if result == :charged { @current().charged(identity).has(article) }
 
   // Nobody loses an article, and the only new charge is one that the verdict admits to.
   claim @month == old @month and @current().covers(before)
@@ -80,5 +88,41 @@ pub fn Node.sign_in(edit self, browser: Identity, account: Identity) {
   claim @month == old @month and @current().covers(old @ledgers[@month])
   claim @current().is_same_reader(browser, account)
 
+  // Signing in charges for nothing that neither history had paid for.
+  claim every article in @current().charged(account) {
+    (old @ledgers[@month]).charged(browser).has(article)
+      or (old @ledgers[@month]).charged(account).has(article)
+  }
+
   @ledgers[@month].add(:sign_in(browser, account))
+}
+
+// Takes in another region's records. Those of a month that hasn't begun here wait for it.
+pub fn Node.merge(edit self, month: Month, records: [Record]) {
+  claim @month == old @month and @current().covers(old @ledgers[@month])
+
+  // Records from any other month leave this month exactly as it was.
+  claim if month != @month { identical(@current(), old @ledgers[@month]) }
+  claim if month >= @oldest_month() {
+    @ledgers.get(month) is some(ledger) and every record in records { ledger.knows(record) }
+  }
+
+  if month < @oldest_month() { return }
+  @ledgers.get_or_insert(month, Ledger()).merge(records)
+}
+
+// A clock that goes back is ignored, since going back would take away this month's articles.
+pub fn Node.set_clock(edit self, month: Month) {
+  claim @month == max(month, old @month)
+
+  // A month starts with the records that were made in it, and nothing from before.
+  claim match (old @ledgers).get(@month) {
+    some(waiting) => identical(@current(), waiting)
+    none => @current().log.is_empty()
+  }
+
+  if month <= @month { return }
+  if not @ledgers.has(month) { @ledgers[month] = Ledger() }
+  @ledgers.retain((kept, _) => kept >= month - past_months_kept)
+  @month = month
 }

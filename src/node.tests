@@ -47,3 +47,49 @@ test "a sign-in that puts a reader over the limit takes nothing back" {
   for article in ["tides", "vote", "opera"] { expect node.read("ann", article) == :reopened }
   expect node.read("anon-1", "chess") == :refused
 }
+
+fn charge(identity: Str, article: Str) -> Record {
+  :grant(Grant { identity: Identity(identity), article: Article(article), payment: :credit })
+}
+
+test "a merge that puts a reader over the limit takes nothing back" {
+  var node = new_node()
+  for article in ["tides", "vote"] { _ = node.read("ann", article) }
+  node.merge(january, [charge("ann", "vote"), charge("ann", "opera")])
+
+  expect node.current().credits_used(Identity("ann")) == 3
+  for article in ["tides", "vote", "opera"] { expect node.read("ann", article) == :reopened }
+  expect node.read("ann", "chess") == :refused
+}
+
+test "a late read or sign-in from January uses none of February's credits" {
+  var node = new_node()
+  node.set_clock(january + 1)
+  _ = node.read("anon-1", "opera")
+  node.merge(january, [charge("ann", "tides"), :sign_in(Identity("anon-1"), Identity("ann"))])
+
+  expect node.credits_left(Identity("ann")) == 2
+  expect node.read("ann", "tides") == :charged
+}
+
+test "a record from a clock that's ahead waits for its month" {
+  var node = new_node()
+  node.merge(january + 1, [charge("ann", "tides")])
+  node.merge(january + 9000, [charge("ann", "vote")])
+  expect node.month == january and node.credits_left(Identity("ann")) == 2
+
+  node.set_clock(january + 1)
+  expect node.credits_left(Identity("ann")) == 1
+}
+
+test "January is dropped in March, and neither a late record nor a wrong clock brings it back" {
+  var node = new_node()
+  _ = node.read("ann", "tides")
+  node.set_clock(january + 1)
+  expect node.ledgers.has(january)
+
+  node.set_clock(january + 2)
+  node.merge(january, [charge("ann", "vote")])
+  node.set_clock(january)
+  expect node.month == january + 2 and not node.ledgers.has(january)
+}
