@@ -25,6 +25,20 @@ pub fn Ledger.new() -> Ledger {
   Ledger { log: [], readers: Readers(), histories: Map() }
 }
 
+// Rebuilds the index from a log, as after a crash. Every record keeps its position.
+pub fn Ledger.replay(log: [Record]) -> Ledger {
+  claim result.log == log
+
+  var ledger = Ledger()
+  for at, record in log {
+    invariant ledger.log == log[..at]
+
+    ledger.append(record)
+  }
+
+  ledger
+}
+
 pub fn Ledger.is_same_reader(self, a: Identity, b: Identity) -> Bool {
   @readers.leader(a) == @readers.leader(b)
 }
@@ -108,7 +122,12 @@ pub fn Ledger.add(edit self, record: Record) {
   claim @knows(record)
   claim @covers(old self)
 
-  if @knows(record) { return }
+  if not @knows(record) { @append(record) }
+}
+
+fn Ledger.append(edit self, record: Record) {
+  claim @log == old @log + [record]
+  claim @knows(record)
 
   match record {
     :grant(grant) => @add_grant(grant)
@@ -126,13 +145,14 @@ fn Ledger.add_grant(edit self, grant: Grant) {
 }
 
 fn Ledger.add_sign_in(edit self, browser: Identity, account: Identity) {
-  require not @is_same_reader(browser, account)
-
   claim @log == old @log + [Record.sign_in(browser, account)]
   claim @is_same_reader(browser, account)
 
-  join = @readers.join(browser, account)
-  absorbed = @histories.swap_remove(join.absorbed) else History()
-  @histories.get_or_insert(join.kept, History()).absorb(absorbed)
+  if not @is_same_reader(browser, account) {
+    join = @readers.join(browser, account)
+    absorbed = @histories.swap_remove(join.absorbed) else History()
+    @histories.get_or_insert(join.kept, History()).absorb(absorbed)
+  }
+
   @log.push(:sign_in(browser, account))
 }

@@ -126,3 +126,37 @@ pub fn Node.set_clock(edit self, month: Month) {
   @ledgers.retain((kept, _) => kept >= month - past_months_kept)
   @month = month
 }
+
+// What outlasts a crash. A node writes each record down before it answers or passes the record on.
+pub type Disk { pub readonly month: Month, pub readonly logs: Map<Month, List<Record>> }
+  claim @logs.has(@month)
+  claim every month, _ in @logs { month >= @month - past_months_kept }
+
+pub fn Node.disk(self) -> Disk {
+  claim result.month == @month
+  claim every month: Month { result.logs.has(month) == @ledgers.has(month) }
+  claim every month, log in result.logs { log == @ledgers[month].log }
+
+  var logs = Map<Month, List<Record>>()
+  for month, ledger in @ledgers { logs[month] = ledger.log }
+  Disk { month: @month, logs }
+}
+
+pub fn Node.restart(take policy: Policy, disk: Disk) -> Node {
+  claim result.month == disk.month
+  claim every month: Month { result.ledgers.has(month) == disk.logs.has(month) }
+  claim every month, ledger in result.ledgers { ledger.log == disk.logs[month] }
+
+  var ledgers = Map<Month, Ledger>()
+  for month, log in disk.logs { ledgers[month] = Ledger.replay(log) }
+  Node { policy, month: disk.month, ledgers }
+}
+
+pub proof fn a_crash_changes_no_answer(node: Node, identity: Identity, article: Article) {
+  spec restarted = Node.restart(node.policy, node.disk())
+
+  claim restarted.month == node.month
+  claim restarted.current().can_read(identity, article)
+    == node.current().can_read(identity, article)
+  claim restarted.current().charged(identity) == node.current().charged(identity)
+}

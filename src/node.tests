@@ -93,3 +93,16 @@ test "January is dropped in March, and neither a late record nor a wrong clock b
   node.set_clock(january)
   expect node.month == january + 2 and not node.ledgers.has(january)
 }
+
+test "a restart keeps the month, and every grant, gift and sign-in" {
+  var node = new_node()
+  node.merge(january + 1, [charge("ann", "chess")])
+  _ = node.read("anon-1", "tides")
+  _ = node.read("ann", "vote", node.make_gift_link(Article("vote")))
+  node.sign_in(Identity("anon-1"), Identity("ann"))
+
+  var restarted = Node.restart(node.policy, node.disk())
+  expect restarted == node
+  for article in ["tides", "vote"] { expect restarted.read("ann", article) == :reopened }
+  expect restarted.credits_left(Identity("ann")) == 1
+}
