@@ -1,0 +1,45 @@
+import ./history { Article }
+import ./node { Policy, Request }
+import ./readers { Identity }
+
+const january: Month = 2027 * 12
+const ann = Identity("ann")
+
+fn new_node() -> Node {
+  Node(Policy { allowance: 3, gift_key: "the newspaper's key" }, january)
+}
+
+fn read_as_ann(edit node: Node, article: Str) {
+  _ = node.open(Request { identity: ann, article: Article(article) })
+}
+
+test "a node is sent only what it hasn't seen" {
+  var east = new_node(), west = new_node(), progress = Progress()
+  read_as_ann(edit east, "tides")
+  for news in answer(east, progress.ask(west)) { progress.receive(edit west, news) }
+  expect answer(east, progress.ask(west)).is_empty()
+
+  read_as_ann(edit east, "vote")
+  expect answer(east, progress.ask(west)).map(news => news.records.size) == [1]
+}
+
+test "news that's overtaken or repeated neither charges again nor loses the place" {
+  var east = new_node(), west = new_node(), progress = Progress()
+  read_as_ann(edit east, "tides")
+  first = answer(east, progress.ask(west))
+  read_as_ann(edit east, "vote")
+  second = answer(east, progress.ask(west))
+
+  for news in second + second + first { progress.receive(edit west, news) }
+  expect west.credits_left(ann) == 1
+  expect answer(east, progress.ask(west)).is_empty()
+}
+
+test "a node isn't sent a month that it has dropped" {
+  var east = new_node(), west = new_node(), progress = Progress()
+  read_as_ann(edit east, "tides")
+  west.set_clock(january + 1)
+  expect answer(east, progress.ask(west)).size == 1
+  west.set_clock(january + 2)
+  expect answer(east, progress.ask(west)).is_empty()
+}
