@@ -97,3 +97,6 @@ pub fn Network.receive(edit self) -> Envelope<T>? {
 
   none
 }
+
+// For a message that arrived at a region whose node is down.
+pub fn Network.count_as_lost(edit self) { @traffic.lost += 1 }

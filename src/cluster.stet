@@ -1,0 +1,111 @@
+// Several nodes on a simulated network, each of which can crash.
+import ./gossip { Message, Progress }
+import ./months { Month }
+import ./network { Envelope, Faults, Network, Region }
+import ./node { Disk, Node, Policy }
+
+// `progress` has an entry for each region.
+type Running { node: Node, progress: List<Progress> }
+type Machine = up(Running) | down(Disk)
+
+pub type Cluster {
+  pub network: Network<Message>,
+  policy: Policy,
+  machines: List<Machine>,
+  clocks: List<Month>,  // A region's clock keeps going while its node is down.
+}
+
+fn start(take node: Node, region_count: Size) -> Machine {
+  :up(Running { node, progress: List.filled(region_count, Progress()) })
+}
+
+pub fn Cluster.new(take policy: Policy, region_count: Size, month: Month, seed: u64) -> Cluster {
+  Cluster {
+    network: Network.new<Message>(region_count, seed),
+    machines: List.filled(region_count, start(Node(policy, month), region_count)),
+    clocks: List.filled(region_count, month),
+    policy,
+  }
+}
+
+// Returns none while the region is down.
+pub fn Cluster.node(self, region: Region) -> edit Node? {
+  if edit @machines[region] is :up(running) { running.node } else { none }
+}
+
+pub fn Cluster.set_clock(edit self, region: Region, month: Month) {
+  @clocks[region] = month
+  if edit @node(region) is some(node) { node.set_clock(month) }
+}
+
+// Returns false if the region was down already.
+pub fn Cluster.crash(edit self, region: Region) -> ignorable Bool {
+  disk = @node(region)?.disk() else return false
+  @machines[region] = :down(disk)
+  true
+}
+
+// Returns false if the region was up already.
+pub fn Cluster.restart(edit self, region: Region) -> ignorable Bool {
+  :down(disk) = @machines[region] else return false
+  var node = Node.restart(@policy, disk)
+  node.set_clock(@clocks[region])
+  @machines[region] = start(node, @machines.size)
+  true
+}
+
+// Every running node asks every other for news, and one tick passes.
+pub fn Cluster.tick(edit self) {
+  @ask_everyone()
+  @network.tick()
+  _ = @deliver()
+}
+
+// Ends every fault, and runs until no node has news for another.
+pub fn Cluster.settle(edit self) {
+  @network.heal()
+  @network.faults = Faults {}
+  for region in 0..@machines.size { @restart(region) }
+
+  var had_news = true
+  while had_news {
+    had_news = false
+    @ask_everyone()
+    while @network.skip_to_next_arrival() {
+      if @deliver() { had_news = true }
+    }
+  }
+}
+
+fn Cluster.ask_everyone(edit self) {
+  for from in 0..@machines.size {
+    if edit @machines[from] is :up(running) {
+      for to in 0..running.progress.size {
+        if to == from { continue }
+        @network.send(Envelope { from, to, message: :ask(running.progress[to].ask(running.node)) })
+      }
+    }
+  }
+}
+
+// Hands over the messages that have arrived, and returns whether any of them brought news.
+fn Cluster.deliver(edit self) -> Bool {
+  var had_news = false
+  while @network.receive() is some(Envelope { from, to, message }) {
+    if edit @machines[to] is :up(running) {
+      match message {
+        :ask(ask) => for news in take gossip.answer(running.node, ask) {
+          @network.send(Envelope { from: to, to: from, message: :news(news) })
+        }
+        :news(news) => {
+          running.progress[from].receive(edit running.node, news)
+          had_news = true
+        }
+      }
+    } else {
+      @network.count_as_lost()
+    }
+  }
+
+  had_news
+}

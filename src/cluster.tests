@@ -1,0 +1,127 @@
+import random
+import ./history { Article }
+import ./model
+import ./node { Request }
+import ./readers { Identity }
+import ./samples { Account, Browser, SampleRecord, Story, Visitor, visitors }
+
+const january: Month = 2027 * 12
+const allowance = 2
+
+fn new_cluster(seed: u64) -> Cluster {
+  Cluster(Policy { allowance, gift_key: "the newspaper's key" }, 3, january, seed)
+}
+
+fn Cluster.running(self, region: Region) -> edit Node { @node(region) else panic("it's down") }
+
+test "a record is passed on by a region that heard it, after its own has crashed" {
+  var cluster = new_cluster(1)
+  cluster.network.split([[2]])
+  _ = cluster.running(0).open(Request { identity: Identity("ann"), article: Article("tides") })
+  for _ in 0..2 { cluster.tick() }
+  expect cluster.running(2).credits_left(Identity("ann")) == 2
+
+  cluster.crash(0)
+  cluster.network.heal()
+  for _ in 0..2 { cluster.tick() }
+  expect cluster.running(2).credits_left(Identity("ann")) == 1
+}
+
+test "a region that's down at the turn of the month restarts in the new one" {
+  var cluster = new_cluster(1)
+  cluster.crash(0)
+  cluster.set_clock(0, january + 1)
+  cluster.restart(0)
+  expect cluster.running(0).month == january + 1
+}
+
+// What really happened in each month, and what each region has let each visitor read.
+type Witness {
+  records: Map<Month, List<SampleRecord>> = Map(),
+  shown: Set<(Region, Month, Visitor, Story)> = Set(),
+}
+
+fn Witness.read(
+  edit self,
+  edit node: Node,
+  region: Region,
+  visitor: Visitor,
+  story: Story,
+  is_gift: Bool,
+) {
+  link = if is_gift { some(node.make_gift_link(story.article())) } else { none }
+  left_before = node.credits_left(visitor.identity())
+  verdict = node.open(Request { identity: visitor.identity(), article: story.article(), link })
+  left_after = node.credits_left(visitor.identity())
+
+  if is_gift {
+    expect verdict == :gifted and left_after >= left_before
+  } else if @shown.has((region, node.month, visitor, story)) {
+    expect verdict == :reopened
+  }
+
+  match verdict {
+    :charged => expect left_after == left_before - 1
+    :refused => expect left_before == 0
+    :reopened => expect left_after == left_before
+    :gifted => {}
+  }
+
+  if verdict != :refused { @shown.add((region, node.month, visitor, story)) }
+  if verdict is :charged | :gifted {
+    @saw(node.month, :opened(visitor, story, if is_gift { :gift } else { :credit }))
+  }
+}
+
+fn Witness.saw(edit self, month: Month, record: SampleRecord) {
+  @records.get_or_insert(month, []).push(record)
+}
+
+fn pick<T: Copy>(edit rng: random.Rng, items: [T]) -> T { items[rng.below(items.size)] }
+
+// Clocks here stay within two months, so that no region drops a record that another still needs.
+fn take_a_step(edit cluster: Cluster, edit witness: Witness, edit rng: random.Rng) {
+  region = rng.below(3)
+  match rng.below(40) {
+    0..=15 => if edit cluster.node(region) is some(node) {
+      witness.read(
+        edit node,
+        region,
+        pick(edit rng, visitors()),
+        pick(edit rng, Story.all),
+        rng.chance(0.1),
+      )
+    }
+    16 => if edit cluster.node(region) is some(node) {
+      (browser, account) = (pick(edit rng, Browser.all), pick(edit rng, Account.all))
+      node.sign_in(Visitor.anonymous(browser).identity(), Visitor.signed_in(account).identity())
+      witness.saw(node.month, :signed_in(browser, account))
+    }
+    17 | 18 => cluster.network.split([[region]])
+    19 | 20 => cluster.network.heal()
+    21 | 22 => _ = cluster.crash(region)
+    23..=26 => _ = cluster.restart(region)
+    27 => cluster.set_clock(region, january + rng.below(2))
+    else => cluster.tick()
+  }
+}
+
+test "whatever fails, the rules hold, and every region ends up matching the model" (seed: u64) {
+  var cluster = new_cluster(seed), witness = Witness {}, rng = random.new(Int(seed / 2) + 1)
+  cluster.network.faults = Faults { min_delay: 0, max_delay: 6, loss: 30, repeats: 30 }
+  for _ in 0..120 { take_a_step(edit cluster, edit witness, edit rng) }
+  cluster.settle()
+
+  for month, records in witness.records {
+    for visitor in visitors() {
+      used = model.credits_used(records, visitor)
+      opened = Story.all.filter(story => model.has_opened(records, visitor, story))
+      for region in 0..3 {
+        ledger = cluster.running(region).ledgers[month]
+        expect ledger.credits_used(visitor.identity()) == used
+        expect Story.all.filter(story => ledger.can_read(visitor.identity(), story.article()))
+          == opened
+      }
+    }
+  }
+}
