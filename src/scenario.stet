@@ -1,0 +1,228 @@
+// Reads a scenario: the regions, and what happens to them, a step on each line.
+import ./history { Article }
+import ./months { Month }
+import ./network { Faults, Percent, Region, Ticks }
+import ./readers { Identity }
+
+pub data Scenario {
+  regions: List<Text> = [],
+  allowance: Size = 3,
+  seed: u64 = 1,
+  start: Month = 2027 * 12,
+  steps: List<Step> = [],
+}
+
+pub data Read { identity: Identity, article: Article, link_name: Text? = none }
+
+pub type Step =
+  | read(Region, Read)
+  | share(Region, link_name: Text, Article)
+  | sign_in(Region, browser: Identity, account: Identity)
+  | network(Faults)
+  | split(sides: List<List<Region>>)
+  | heal
+  | crash(Region)
+  | restart(Region)
+  | set_clocks(Month, List<Region>)
+  | wait(Ticks)
+  | show
+
+pub data BadLine { number: Int, problem: Text }
+type Mistake { problem: Text }
+
+type Parser { scenario: Scenario = Scenario {}, link_names: Set<Text> = Set() }
+
+pub fn parse(text: Str) -> Scenario {
+  var parser = Parser {}
+  for index, line in text.trim_prefix("\u{feff}").lines() {
+    parser.add_line(line) catch e { fail BadLine { number: index + 1, problem: e.problem } }
+  }
+
+  if parser.scenario.regions.is_empty() { fail BadLine { number: 1, problem: regions_come_first } }
+  take parser.scenario
+}
+
+const regions_come_first = "a scenario begins with its regions, as in: regions east west"
+
+fn Parser.add_line(edit self, line: Str) {
+  words = line.cut('#').0.words().list()
+  if words.is_empty() { return }
+  if words.any(word => word.chars.any(char => char.is_unsafe_to_print())) {
+    fail Mistake { problem: "it has a control character" }
+  }
+
+  if @scenario.regions.is_empty() {
+    @scenario.regions = parse_regions(words)
+  } else if words[0] is "allowance" | "seed" | "start" {
+    @set_up(words)
+  } else {
+    step = @parse_step(words)
+    @scenario.steps.push(step)
+  }
+}
+
+fn parse_regions(words: [Str]) -> List<Text> {
+  ["regions", _, ..] = words else fail Mistake { problem: regions_come_first }
+  var names = List<Text>()
+  for name in words[1..] {
+    if name.has('|') {
+      fail Mistake { problem: "a region's name can't have a | in it" }
+    }
+
+    if names.has(name) { fail Mistake { problem: "{name} is listed twice" } }
+    names.push(name)
+  }
+
+  names
+}
+
+fn Parser.set_up(edit self, words: [Str]) {
+  if not @scenario.steps.is_empty() {
+    fail Mistake { problem: "{words[0]} has to come before the first step" }
+  }
+
+  match words {
+    ["allowance", count] => @scenario.allowance = parse_count(count)
+    ["seed", seed] => @scenario.seed = seed.to_u64() else fail not_a("a seed", seed)
+    ["start", month] => @scenario.start = parse_month(month)
+    else => fail misused(words[0])
+  }
+}
+
+fn Parser.parse_step(edit self, words: [Str]) -> Step {
+  match words {
+    ["read", region, identity, article] =>
+      :read(@region(region), Read { identity: Identity(identity), article: Article(article) })
+    ["read", region, identity, article, "via", link_name] => {
+      if not @link_names.has(link_name) {
+        fail Mistake { problem: "no earlier line shares a link called {link_name}" }
+      }
+
+      :read(@region(region), Read {
+        identity: Identity(identity),
+        article: Article(article),
+        link_name,
+      })
+    }
+    ["share", region, link_name, article] => {
+      if not @link_names.add(link_name) {
+        fail Mistake { problem: "there's already a link called {link_name}" }
+      }
+
+      :share(@region(region), link_name, Article(article))
+    }
+    ["sign-in", region, browser, account] => {
+      if not is_anonymous(browser) or is_anonymous(account) {
+        fail Mistake { problem: "a browser's name begins with anon-, and an account's doesn't" }
+      }
+
+      :sign_in(@region(region), Identity(browser), Identity(account))
+    }
+    ["network", ..] => :network(parse_faults(words[1..]))
+    ["split", _, ..] => :split(@parse_sides(words[1..].join(" ")))
+    ["heal"] => :heal
+    ["crash", region] => :crash(@region(region))
+    ["restart", region] => :restart(@region(region))
+    ["month", month] =>
+      :set_clocks(parse_month(month), List.filled_by(@scenario.regions.size, at => Region(at)))
+    ["month", month, ..] => :set_clocks(parse_month(month), words[2..].map(name => @region(name)))
+    ["wait", ticks] => :wait(parse_count(ticks))
+    ["show"] => :show
+    else => fail misused(words[0])
+  }
+}
+
+fn is_anonymous(name: Str) -> Bool { name.starts_with("anon-") }
+
+fn Parser.region(self, name: Str) -> Region {
+  @scenario.regions.find(name) else fail not_a("a region", name)
+}
+
+// The regions that aren't named form the last side.
+fn Parser.parse_sides(self, text: Str) -> List<List<Region>> {
+  var sides = List<List<Region>>(), named = Set<Region>()
+  for names in text.split('|') {
+    side = names.words().map(name => @region(name))
+    if side.is_empty() { fail misused("split") }
+    for region in side {
+      if not named.add(region) {
+        fail Mistake { problem: "{@scenario.regions[region]} is listed twice" }
+      }
+    }
+
+    sides.push(side)
+  }
+
+  rest =
+    List.filled_by(@scenario.regions.size, at => Region(at)).filter(region => not named.has(region))
+  if not rest.is_empty() { sides.push(rest) }
+  if sides.size < 2 { fail Mistake { problem: "a split needs two sides" } }
+  sides
+}
+
+fn parse_faults(words: [Str]) -> Faults {
+  var faults = Faults {}
+  for pair in words.chunks(2) {
+    match pair {
+      ["delay", range] => {
+        (low, high) = range.cut_text("..")
+        (min_delay, max_delay) = (parse_count(low), parse_count(high else low))
+        if min_delay > max_delay { fail not_a("a range from low to high", range) }
+        faults = Faults { ..faults, min_delay, max_delay }
+      }
+      ["loss", chance] => faults.loss = parse_percent(chance)
+      ["repeats", chance] => faults.repeats = parse_percent(chance)
+      else => fail misused("network")
+    }
+  }
+
+  faults
+}
+
+fn parse_count(word: Str) -> u32 {
+  if word.to_u64() is some(number) and u32.of(number) is some(count) { return count }
+  fail not_a("a number from 0 to {u32.max_value()}", word)
+}
+
+fn parse_percent(word: Str) -> Percent {
+  if word.strip_suffix("%")?.parse_digits(10) is some(number)
+      and Percent.of(number) is some(percent) {
+    return percent
+  }
+
+  fail not_a("a chance from 0% to 100%", word)
+}
+
+fn parse_month(word: Str) -> Month {
+  months.parse(word) else fail not_a("a month such as 2027-01", word)
+}
+
+fn not_a(wanted: Str, word: Str) -> Mistake { Mistake { problem: "{word} isn't {wanted}" } }
+
+fn misused(command: Str) -> Mistake {
+  Mistake {
+    problem: if usage(command) is some(form) {
+      "expected: {form}"
+    } else {
+      "{command} isn't a step"
+    },
+  }
+}
+
+table usage(command: Str) -> Str? {
+  "allowance" => "allowance COUNT"
+  "seed"      => "seed NUMBER"
+  "start"     => "start YYYY-MM"
+  "read"      => "read REGION READER ARTICLE [via LINK]"
+  "share"     => "share REGION LINK ARTICLE"
+  "sign-in"   => "sign-in REGION BROWSER ACCOUNT"
+  "network"   => "network [delay LOW..HIGH] [loss N%] [repeats N%]"
+  "split"     => "split REGION... [| REGION...]..."
+  "heal"      => "heal"
+  "crash"     => "crash REGION"
+  "restart"   => "restart REGION"
+  "month"     => "month YYYY-MM [REGION...]"
+  "wait"      => "wait TICKS"
+  "show"      => "show"
+  else        => none
+}

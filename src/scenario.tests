@@ -1,0 +1,54 @@
+fn step(line: Str) -> Step { parse("regions east west north\n{line}").steps[0] }
+
+fn problem(lines: Str) -> Text {
+  _ = parse("regions east west\n{lines}") catch e { return "{e.number}: {e.problem}" }
+  "accepted"
+}
+
+test "the setup has defaults, and comments and blank lines are skipped" {
+  expect parse("\u{feff}# Two regions.\r\n\r\nregions east Zürich  # That's all.\r\n")
+    == Scenario { regions: ["east", "Zürich"], allowance: 3, seed: 1, start: 2027 * 12 }
+  expect parse("regions east\nallowance 0\nseed 9\nstart 2030-02")
+    == Scenario { regions: ["east"], allowance: 0, seed: 9, start: 2030 * 12 + 1 }
+}
+
+test "each kind of step" {
+  (ann, tides) = (Identity("ann"), Article("tides"))
+  expect parse("regions east west\nshare west pass tides\nread east ann tides via pass").steps == [
+    :share(1, "pass", tides),
+    :read(0, Read { identity: ann, article: tides, link_name: "pass" }),
+  ]
+  expect step("read north ann tides") == :read(2, Read { identity: ann, article: tides })
+  expect step("sign-in west anon-1 ann") == :sign_in(1, Identity("anon-1"), ann)
+  expect step("network repeats 5% delay 0..4 loss 100%")
+    == :network(Faults { min_delay: 0, max_delay: 4, loss: 100, repeats: 5 })
+  expect step("network delay 3") == :network(Faults { min_delay: 3, max_delay: 3 })
+  expect step("split west") == :split([[1], [0, 2]])
+  expect step("split north|west | east") == :split([[2], [1], [0]])
+  expect step("month 2027-02") == :set_clocks(2027 * 12 + 1, [0, 1, 2])
+  expect step("month 2027-02 west") == :set_clocks(2027 * 12 + 1, [1])
+  expect ["heal", "crash west", "restart west", "wait 4", "show"].map(line => step(line))
+    == [:heal, :crash(1), :restart(1), :wait(4), :show]
+}
+
+test "a mistake is reported with its line" {
+  expect parse("") fails BadLine { number: 1, .. }
+  expect parse("\nread east ann tides") fails BadLine { number: 2, .. }
+  expect parse(each("regions", "regions a a", "regions a|b")) fails BadLine { number: 1, .. }
+  expect problem("dance") == "2: dance isn't a step"
+  expect problem("read east ann") == "2: expected: read REGION READER ARTICLE [via LINK]"
+  expect problem("read south ann tides") == "2: south isn't a region"
+  expect problem("read east \u{1b}ann tides") == "2: it has a control character"
+  expect problem("read east ann tides via pass") == "2: no earlier line shares a link called pass"
+  expect problem("share east pass tides\nshare west pass vote")
+    == "3: there's already a link called pass"
+  expect problem(each("sign-in east ann bob", "sign-in east anon-1 anon-2"))
+    == "2: a browser's name begins with anon-, and an account's doesn't"
+  expect problem("heal\nallowance 2") == "3: allowance has to come before the first step"
+  expect problem("split east west") == "2: a split needs two sides"
+  expect problem("split east | east") == "2: east is listed twice"
+  expect problem("network delay 5..2") == "2: 5..2 isn't a range from low to high"
+  expect problem("network loss 101%") == "2: 101% isn't a chance from 0% to 100%"
+  expect problem("wait -1") == "2: -1 isn't a number from 0 to 4294967295"
+  expect problem("month 2027-13") == "2: 2027-13 isn't a month such as 2027-01"
+}
