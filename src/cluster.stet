@@ -61,8 +61,8 @@ pub fn Cluster.tick(edit self) {
   _ = @deliver()
 }
 
-// Ends every fault, and runs until no node has news for another.
-pub fn Cluster.settle(edit self) {
+// Ends every fault, runs until no node has news for another, and returns the nodes.
+pub fn Cluster.settle(edit self) -> List<Node> {
   @network.heal()
   @network.faults = Faults {}
   for region in 0..@machines.size { @restart(region) }
@@ -75,6 +75,21 @@ pub fn Cluster.settle(edit self) {
       if @deliver() { had_news = true }
     }
   }
+
+  nodes =
+    List.filled_by(@machines.size, region => copy (@node(region) else panic("it was restarted")))
+  if not nodes.all(node => nodes.all(other => has_heard_from(node, other))) {
+    panic("the regions still disagree after settling")
+  }
+
+  nodes
+}
+
+fn has_heard_from(node: Node, other: Node) -> Bool {
+  other.ledgers.all((month, theirs) => {
+    month < node.oldest_month()
+      or theirs.log.all(record => node.ledgers.get(month) is some(ours) and ours.knows(record))
+  })
 }
 
 fn Cluster.ask_everyone(edit self) {

@@ -110,14 +110,14 @@ test "whatever fails, the rules hold, and every region ends up matching the mode
   var cluster = new_cluster(seed), witness = Witness {}, rng = random.new(Int(seed / 2) + 1)
   cluster.network.faults = Faults { min_delay: 0, max_delay: 6, loss: 30, repeats: 30 }
   for _ in 0..120 { take_a_step(edit cluster, edit witness, edit rng) }
-  cluster.settle()
+  nodes = cluster.settle()
 
   for month, records in witness.records {
     for visitor in visitors() {
       used = model.credits_used(records, visitor)
       opened = Story.all.filter(story => model.has_opened(records, visitor, story))
-      for region in 0..3 {
-        ledger = cluster.running(region).ledgers[month]
+      for node in nodes {
+        ledger = node.ledgers[month]
         expect ledger.credits_used(visitor.identity()) == used
         expect Story.all.filter(story => ledger.can_read(visitor.identity(), story.article()))
           == opened

@@ -39,6 +39,9 @@ pub fn Ledger.replay(log: [Record]) -> Ledger {
   ledger
 }
 
+// One identity that stands for the whole reader. Another region may choose a different one.
+pub fn Ledger.leader(self, identity: Identity) -> Identity { @readers.leader(identity) }
+
 pub fn Ledger.is_same_reader(self, a: Identity, b: Identity) -> Bool {
   @readers.leader(a) == @readers.leader(b)
 }
@@ -68,6 +71,10 @@ pub fn Ledger.credits_used(self, identity: Identity) -> Size {
   } else {
     0
   }
+}
+
+pub fn Ledger.gift_count(self, identity: Identity) -> Size {
+  @histories.get(@readers.leader(identity))?.gifted.size else 0
 }
 
 // Whether the record would add nothing. It needn't be in the log, if others there imply it.

@@ -1,0 +1,62 @@
+// The tables and totals that a simulation prints.
+import unicode
+import ./access
+import ./cluster { Cluster }
+import ./ledger { Ledger }
+import ./months { Month }
+import ./network { Traffic }
+import ./node { Node }
+import ./readers { Identity }
+
+fn left(ledger: Ledger, allowance: Size, identity: Identity) -> Text {
+  over = ledger.credits_used(identity) - allowance
+  "{access.credits_left(ledger, allowance, identity)} left"
+    + if over > 0 { " ({over} over)" } else { "" }
+}
+
+pub fn balance(node: Node, identity: Identity) -> Text {
+  "{left(node.current(), node.policy.allowance, identity)} in {months.name(node.month)}"
+}
+
+// What each region believes just now.
+pub fn views(cluster: Cluster, regions: [Text], visitors: Set<Identity>) -> Text {
+  var rows: List<List<Text>> = [["reader"] + regions]
+  for identity in visitors {
+    balances = List.filled_by(regions.size, region => {
+      if cluster.node(region) is some(node) { balance(node, identity) } else { "down" }
+    })
+
+    rows.push(["{identity}"] + balances)
+  }
+
+  unicode.format_table(rows, [])
+}
+
+// A table for each month that's still kept. The nodes have settled, so any of them speaks for all.
+pub fn allowances(nodes: [Node], visitors: Set<Identity>) -> Text {
+  var text = ""
+  for month in Set.of(nodes.flat_map(node => node.ledgers.keys())).keys().sorted() {
+    node = nodes.first_where(node => node.ledgers.has(month)) else panic("a node listed the month")
+    text += "{month_table(month, node.ledgers[month], node.policy.allowance, visitors)}\n"
+  }
+
+  text
+}
+
+fn month_table(month: Month, ledger: Ledger, allowance: Size, visitors: Set<Identity>) -> Text {
+  var rows: List<List<Text>> = [[months.name(month), "charged", "gifted", "allowance"]]
+  for leader, identities in visitors.keys().group_by(identity => ledger.leader(identity)) {
+    rows.push([
+      identities.map(identity => "{identity}").sorted().join(" + "),
+      "{ledger.credits_used(leader)}",
+      "{ledger.gift_count(leader)}",
+      left(ledger, allowance, leader),
+    ])
+  }
+
+  unicode.format_table(rows, [:left, :right, :right])
+}
+
+pub fn traffic(totals: Traffic) -> Text {
+  "Messages: {totals.sent} sent, {totals.repeated} repeated, {totals.lost} lost\n"
+}

@@ -1,0 +1,138 @@
+// Plays a scenario on a cluster, and says what happens.
+import ./access { Verdict }
+import ./cluster { Cluster }
+import ./gift_links { GiftLink }
+import ./history { Article }
+import ./months { Month }
+import ./network { Faults, Region }
+import ./node { Policy, Request }
+import ./readers { Identity }
+import ./report
+import ./scenario { Read, Scenario, Step }
+
+// The newspaper is fictional, so its key is no secret.
+const gift_key = "the key of a fictional newspaper"
+
+type Simulation {
+  cluster: Cluster,
+  regions: List<Text>,
+  links: Map<Text, GiftLink> = Map(),
+  visitors: Set<Identity> = Set(),
+}
+
+// Passes the output to `print` as it's made, in whole lines.
+pub fn play<E>(scenario: Scenario, print: fn(Str) fails E) {
+  policy = Policy { allowance: scenario.allowance, gift_key }
+  var simulation = Simulation {
+    cluster: Cluster(policy, scenario.regions.size, scenario.start, scenario.seed),
+    regions: scenario.regions,
+  }
+
+  print("Readers get {scenario.allowance.with_noun("free article", "free articles")} a month.\n\n")
+  for step in scenario.steps { print(simulation.run(step)) }
+  print(simulation.finish())
+}
+
+fn Simulation.run(edit self, step: Step) -> Text {
+  match step {
+    :read(region, read) => @line(region, @read(region, read))
+    :share(region, link_name, article) => @line(region, @share(region, link_name, article))
+    :sign_in(region, browser, account) => @line(region, @sign_in(region, browser, account))
+    :crash(region) =>
+      @line(region, if @cluster.crash(region) { "crashes" } else { "is already down" })
+    :restart(region) =>
+      @line(region, if @cluster.restart(region) { "restarts" } else { "is already up" })
+    :set_clocks(month, regions) =>
+      regions.map(region => @line(region, @set_clock(region, month))).join("")
+    :network(faults) => {
+      @cluster.network.faults = faults
+      @network_line(describe_faults(faults))
+    }
+    :split(sides) => {
+      @cluster.network.split(sides)
+      @network_line(
+        "splits: {sides.map(side => side.map(region => @regions[region]).join(" ")).join(" | ")}"
+      )
+    }
+    :heal => {
+      @cluster.network.heal()
+      @network_line("heals")
+    }
+    :wait(ticks) => {
+      for _ in 0..ticks { @cluster.tick() }
+      ""
+    }
+    :show => "\n{report.views(@cluster, @regions, @visitors)}\n"
+  }
+}
+
+fn Simulation.read(edit self, region: Region, read: Read) -> Text {
+  @visitors.add(read.identity)
+  var action = "{read.identity} reads {read.article}"
+  var request = Request { identity: read.identity, article: read.article }
+  if read.link_name is some(name) {
+    // The link is missing if its region was down when it was shared.
+    request.link = @links.get(name)
+    action += " via {name}"
+  }
+
+  edit node = @cluster.node(region) else return unanswered(action)
+  verdict = node.open(request)
+  if read.link_name is not none and verdict != :gifted { action += " (not a valid link)" }
+  "{action}: {describe_verdict(verdict)}, {report.balance(node, read.identity)}"
+}
+
+fn Simulation.share(edit self, region: Region, link_name: Str, article: Article) -> Text {
+  action = "makes gift link {link_name} to {article}"
+  node = @cluster.node(region) else return unanswered(action)
+  @links[link_name] = node.make_gift_link(article)
+  action
+}
+
+fn Simulation.sign_in(edit self, region: Region, browser: Identity, account: Identity) -> Text {
+  @visitors.extend([browser, account])
+  action = "{browser} signs in as {account}"
+  edit node = @cluster.node(region) else return unanswered(action)
+  node.sign_in(browser, account)
+  "{action}: {report.balance(node, account)}"
+}
+
+fn Simulation.set_clock(edit self, region: Region, month: Month) -> Text {
+  kept_before = @cluster.node(region)?.ledgers.keys() else []
+  @cluster.set_clock(region, month)
+  var text = "clock says {months.name(month)}"
+  node = @cluster.node(region) else return text
+  if node.month != month { text += ", but stays in {months.name(node.month)}" }
+  for kept in kept_before.sorted() {
+    if not node.ledgers.has(kept) { text += ", drops {months.name(kept)}" }
+  }
+
+  text
+}
+
+fn Simulation.finish(edit self) -> Text {
+  nodes = @cluster.settle()
+  @network_line("settles: every region is up, and has heard from the others")
+    + "\n{report.allowances(nodes, @visitors)}{report.traffic(@cluster.network.traffic)}"
+}
+
+fn unanswered(action: Str) -> Text { "{action}: no answer, the region is down" }
+
+table describe_verdict(verdict: Verdict) -> Str {
+  :charged  => "opened for a credit"
+  :reopened => "opened again for free"
+  :gifted   => "opened as a gift"
+  :refused  => "refused"
+}
+
+fn describe_faults(faults: Faults) -> Text {
+  "has delay {faults.min_delay}..{faults.max_delay}, loss {faults.loss}%, repeats {faults.repeats}%"
+}
+
+fn Simulation.line(self, region: Region, text: Str) -> Text { @line_from(@regions[region], text) }
+
+fn Simulation.network_line(self, text: Str) -> Text { @line_from("network", text) }
+
+fn Simulation.line_from(self, source: Str, text: Str) -> Text {
+  "t={"{@cluster.network.now}".pad_end(4)} {source.pad_end(8)} {text}\n"
+}
