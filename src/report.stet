@@ -1,6 +1,7 @@
 // The tables and totals that a simulation prints.
 import unicode
 import ./access
+import ./audit { Audit }
 import ./cluster { Cluster }
 import ./ledger { Ledger }
 import ./months { Month }
@@ -55,6 +56,22 @@ fn month_table(month: Month, ledger: Ledger, allowance: Size, visitors: Set<Iden
   }
 
   unicode.format_table(rows, [:left, :right, :right])
+}
+
+pub fn costs(audit: Audit, regions: [Text]) -> Text {
+  var text = ""
+  for (heading, is_during_split) in [
+    ("during splits", true),
+    ("while news was on its way", false),
+  ] {
+    extras = audit.extras.filter(extra => extra.is_during_split == is_during_split)
+    text += "Extra articles given away {heading}: {extras.size}\n"
+    for extra in extras {
+      text += "  {extra.article} to {extra.identity}, by {regions[extra.region]} in {months.name(extra.month)}\n"
+    }
+  }
+
+  text + "Refusals for lack of news: {audit.needless_refusals}\n"
 }
 
 pub fn traffic(totals: Traffic) -> Text {

@@ -1,5 +1,6 @@
 // Plays a scenario on a cluster, and says what happens.
 import ./access { Verdict }
+import ./audit { Audit, Decision, Finding }
 import ./cluster { Cluster }
 import ./gift_links { GiftLink }
 import ./history { Article }
@@ -15,6 +16,7 @@ const gift_key = "the key of a fictional newspaper"
 
 type Simulation {
   cluster: Cluster,
+  audit: Audit,
   regions: List<Text>,
   links: Map<Text, GiftLink> = Map(),
   visitors: Set<Identity> = Set(),
@@ -25,6 +27,7 @@ pub fn play<E>(scenario: Scenario, print: fn(Str) fails E) {
   policy = Policy { allowance: scenario.allowance, gift_key }
   var simulation = Simulation {
     cluster: Cluster(policy, scenario.regions.size, scenario.start, scenario.seed),
+    audit: Audit(scenario.allowance),
     regions: scenario.regions,
   }
 
@@ -79,7 +82,17 @@ fn Simulation.read(edit self, region: Region, read: Read) -> Text {
   edit node = @cluster.node(region) else return unanswered(action)
   verdict = node.open(request)
   if read.link_name is not none and verdict != :gifted { action += " (not a valid link)" }
-  "{action}: {describe_verdict(verdict)}, {report.balance(node, read.identity)}"
+  outcome = "{describe_verdict(verdict)}, {report.balance(node, read.identity)}"
+  finding = @audit.see_decision(Decision {
+    region,
+    month: node.month,
+    identity: read.identity,
+    article: read.article,
+    verdict,
+    is_during_split: @cluster.network.is_split(),
+  })
+
+  "{action}: {outcome}{describe_finding(finding)}"
 }
 
 fn Simulation.share(edit self, region: Region, link_name: Str, article: Article) -> Text {
@@ -94,6 +107,7 @@ fn Simulation.sign_in(edit self, region: Region, browser: Identity, account: Ide
   action = "{browser} signs in as {account}"
   edit node = @cluster.node(region) else return unanswered(action)
   node.sign_in(browser, account)
+  @audit.see_sign_in(node.month, browser, account)
   "{action}: {report.balance(node, account)}"
 }
 
@@ -113,7 +127,9 @@ fn Simulation.set_clock(edit self, region: Region, month: Month) -> Text {
 fn Simulation.finish(edit self) -> Text {
   nodes = @cluster.settle()
   @network_line("settles: every region is up, and has heard from the others")
-    + "\n{report.allowances(nodes, @visitors)}{report.traffic(@cluster.network.traffic)}"
+    + "\n{report.allowances(nodes, @visitors)}"
+    + report.costs(@audit, @regions)
+    + report.traffic(@cluster.network.traffic)
 }
 
 fn unanswered(action: Str) -> Text { "{action}: no answer, the region is down" }
@@ -123,6 +139,12 @@ table describe_verdict(verdict: Verdict) -> Str {
   :reopened => "opened again for free"
   :gifted   => "opened as a gift"
   :refused  => "refused"
+}
+
+table describe_finding(finding: Finding?) -> Str {
+  some(:extra)            => " [extra]"
+  some(:needless_refusal) => " [for lack of news]"
+  none                    => ""
 }
 
 fn describe_faults(faults: Faults) -> Text {

@@ -36,4 +36,7 @@ bob            2       0  0 left
 anon-1         0       0  2 left
 bob            1       0  1 left
 
+Extra articles given away during splits: 0
+Extra articles given away while news was on its way: 0
+Refusals for lack of news: 0
 Messages: 328 sent, 68 repeated, 131 lost

@@ -4,7 +4,7 @@ t=0    network  splits: east | west
 t=0    east     ann reads tides: opened for a credit, 1 left in 2027-01
 t=0    east     ann reads vote: opened for a credit, 0 left in 2027-01
 t=0    west     ann reads tides: opened for a credit, 1 left in 2027-01
-t=0    west     ann reads opera: opened for a credit, 0 left in 2027-01
+t=0    west     ann reads opera: opened for a credit, 0 left in 2027-01 [extra]
 t=0    east     makes gift link pass to chess
 t=0    west     ann reads chess via pass: opened as a gift, 0 left in 2027-01
 t=0    network  heals
@@ -17,4 +17,8 @@ t=7    network  settles: every region is up, and has heard from the others
 2027-01       charged  gifted  allowance
 ann + anon-1        3       1  0 left (1 over)
 
+Extra articles given away during splits: 1
+  opera to ann, by west in 2027-01
+Extra articles given away while news was on its way: 0
+Refusals for lack of news: 0
 Messages: 17 sent, 0 repeated, 0 lost

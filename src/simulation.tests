@@ -1,0 +1,74 @@
+import ./samples { Account, Story }
+import ./scenario { parse }
+
+fn output_of(text: Str) -> Text {
+  var output = ""
+  play(parse("regions east west\nallowance 1\n{text}"), piece => output.add(piece))
+  output
+}
+
+fn totals(during_splits: Int, on_its_way: Int, refusals: Int) -> List<Text> {
+  [
+    "Extra articles given away during splits: {during_splits}",
+    "Extra articles given away while news was on its way: {on_its_way}",
+    "Refusals for lack of news: {refusals}",
+  ]
+}
+
+fn totals_of(text: Str) -> List<Text> {
+  output_of(text)
+    .lines()
+    .filter(line => line.starts_with("Extra") or line.starts_with("Refusals"))
+    .map(line => Text(line))
+}
+
+test "an extra article is put down to a split only if there is one" {
+  expect totals_of("split east\nread east ann tides\nread west ann vote") == totals(1, 0, 0)
+  expect totals_of("read east ann tides\nread west ann vote") == totals(0, 1, 0)
+  expect totals_of("read east ann tides\nwait 2\nread west ann vote") == totals(0, 0, 0)
+}
+
+test "the same article on both sides, a gift and a new month give away nothing extra" {
+  second = each(
+    "read west ann tides",
+    "share east pass vote\nread west ann vote via pass",
+    "month 2027-02 west\nread west ann vote",
+  )
+  expect totals_of("split east\nread east ann tides\n{second}") == totals(0, 0, 0)
+}
+
+test "going over the limit by signing in isn't extra, but outrunning a sign-in is" {
+  joined_late = "read east ann tides\nread east anon-1 vote\nsign-in east anon-1 ann"
+  expect totals_of(joined_late) == totals(0, 0, 0)
+  expect output_of(joined_late).contains("anon-1 signs in as ann: 0 left (1 over) in 2027-01")
+
+  expect totals_of(
+    "split east\nread east ann tides\nsign-in east anon-1 ann\nread west anon-1 vote"
+  ) == totals(1, 0, 0)
+}
+
+test "a region that hasn't heard of a grant may refuse it, and that's counted" {
+  text = "split east\nread east ann tides\nread west ann vote\nread west ann tides"
+  expect totals_of(text) == totals(1, 0, 1)
+  expect output_of(text)
+    .contains("ann reads tides: refused, 0 left in 2027-01 [for lack of news]\n")
+}
+
+test "with no gifts or sign-ins, the extras are the articles that readers got beyond their one" (
+  reads: List<(Bool, Account, Story)>,
+) {
+  // In a split, each side gives each reader the first article that they ask it for.
+  var text = "split east\n", firsts = Map<(Bool, Account), Story>()
+  for (is_east, account, story) in reads {
+    text += "read {if is_east { "east" } else { "west" }} {account.name} {story.name}\n"
+    _ = firsts.get_or_insert((is_east, account), story)
+  }
+
+  extras = Account.all.count(account => {
+    firsts.get((true, account)) is some(east)
+      and firsts.get((false, account)) is some(west)
+      and east != west
+  })
+
+  expect totals_of(text)[0] == totals(extras, 0, 0)[0]
+}
