@@ -1,14 +1,24 @@
 import cli
 import io
 import system
+import ./invent { ReaderCount }
 import ./scenario { Scenario }
 import ./simulation
 
 // Simulates a newspaper's regional paywalls, which merge each reader's free articles.
 type Command =
   | play(file: cli.File?)  // play a scenario from a file, or from standard input
+  | random(RandomOptions)  // make up a scenario, and play it
+
+data RandomOptions {
+  seed: u64 = 1,             // the same seed gives the same run
+  steps: u32 = 120,          // how many things happen
+  readers: ReaderCount = 2,  // how many people read
+  print_scenario: Bool,      // print the scenario, and don't play it
+}
 
 Command is cli.Cli
+RandomOptions is cli.Cli
 
 type Failure = bad_scenario(Text) | read_failed(Text) | write_failed(Text)
 
@@ -19,14 +29,26 @@ fn read_scenario(file: cli.File?) -> Scenario {
 }
 
 fn play(chosen: Scenario) {
-  io.with_stdout(add => simulation.play(chosen, text => add(text))) catch e {
-    fail Failure.write_failed("the output is incomplete: {e.text()}")
+  io.with_stdout(add => simulation.play(chosen, text => add(text))) catch e { fail output_lost(e) }
+}
+
+fn play_random(options: RandomOptions) {
+  text = invent.scenario(options.seed, options.steps, options.readers)
+  if options.print_scenario {
+    io.with_stdout(add => add(text)) catch e { fail output_lost(e) }
+  } else {
+    play(scenario.parse(text) catch e { panic("a made-up scenario is invalid: {e.problem}") })
   }
+}
+
+fn output_lost(error: io.Error) -> Failure {
+  :write_failed("the output is incomplete: {error.text()}")
 }
 
 fn run(command: Command) {
   match command {
     :play(file) => play(read_scenario(file))
+    :random(options) => play_random(options)
   }
 }
 

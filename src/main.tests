@@ -50,6 +50,15 @@ test "a clock that goes back takes nothing away" with scenarios {
   })
 }
 
+test "a random run is the same as playing the scenario that it prints" with scenarios {
+  with_tool(() => {
+    played = run_command("random --seed 7")
+    expect played
+      == run_command("play", input: run_command("random --seed 7 --print-scenario").stdout)
+    expect played.exit_code == 0 and played != run_command("random --seed 8")
+  })
+}
+
 test "each exit code" with scenarios {
   with_tool(() => {
     expect run_command("play short").exit_code == 0
@@ -60,6 +69,7 @@ test "each exit code" with scenarios {
     expect run_command("play x")
       == CommandResult { exit_code: 2, stderr: "paywall: \"x\": no such file or folder\n" }
     expect run_command("dance").exit_code == 2
+    expect run_command("random --readers 0").exit_code == 2
   })
 }
 

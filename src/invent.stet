@@ -1,0 +1,97 @@
+// Makes up a scenario from a seed: three regions, over three months, on a bad network. It's written
+// as text, so that a run can be saved, edited and played again.
+import random
+import ./months { Month }
+
+pub type ReaderCount = u32 where it >= 1
+
+const regions: List<Text> = ["east", "west", "north"]
+const names: List<Text> = ["ann", "bob", "cleo", "dev", "eva", "finn"]
+const articles: List<Text> = ["tides", "vote", "opera", "chess", "rugby", "bees", "rent", "comet"]
+const first_month: Month = 2027 * 12
+const month_count = 3
+
+type Author {
+  rng: random.Rng,
+  reader_count: ReaderCount,
+  clocks: List<Month> = List.filled(regions.size, first_month),
+  is_split: Bool = false,
+  down: Text? = none,
+  // The article that each link so far is for.
+  links: List<Text> = [],
+}
+
+pub fn scenario(seed: u64, step_count: u32, reader_count: ReaderCount) -> Text {
+  var author = Author { rng: random.new(seed), reader_count }
+  var text = """
+    regions {regions.join(" ")}
+    allowance 3
+    seed {seed}
+    start {months.name(first_month)}
+    network delay 1..4 loss 15% repeats 15%
+
+    """
+  for index in 0..Int(step_count) {
+    text += "{author.next_step(first_month + index * month_count / step_count)}\n"
+  }
+
+  text
+}
+
+fn Author.next_step(edit self, true_month: Month) -> Text {
+  at = @rng.below(regions.size)
+  region = regions[at]
+
+  // A clock only catches up when its region is picked, so they turn over at different times.
+  if @clocks[at] < true_month {
+    @clocks[at] = true_month
+    return "month {months.name(true_month)} {region}"
+  }
+
+  match @rng.below(100) {
+    0..=53 => "read {region} {@identity()} {@pick(articles)}"
+    54..=61 => @gift(region)
+    62..=67 => {
+      name = @name()
+      "sign-in {region} anon-{name} {name}"
+    }
+    68..=74 => {
+      @is_split = not @is_split
+      if @is_split { "split {region}" } else { "heal" }
+    }
+    75..=78 => @crash_or_restart(region)
+    // A crash shouldn't last for most of a short run.
+    79..=88 if @down is not none => @crash_or_restart(region)
+    else => "wait {@rng.between(2, 8)}"
+  }
+}
+
+fn Author.pick(edit self, words: [Text]) -> Text { words[@rng.below(words.size)] }
+
+fn Author.name(edit self) -> Text {
+  number = @rng.below(@reader_count)
+  name = names[number % names.size]
+  if number < names.size { name } else { "{name}{number / names.size + 1}" }
+}
+
+fn Author.identity(edit self) -> Text {
+  name = @name()
+  if @rng.chance(0.3) { "anon-{name}" } else { name }
+}
+
+fn Author.gift(edit self, region: Str) -> Text {
+  if @links.is_empty() or @rng.chance(0.3) {
+    article = @pick(articles)
+    @links.push(article)
+    return "share {region} link-{@links.size} {article}"
+  }
+
+  at = @rng.below(@links.size)
+  "read {region} {@identity()} {@links[at]} via link-{at + 1}"
+}
+
+fn Author.crash_or_restart(edit self, region: Str) -> Text {
+  if @down.take() is some(crashed) { return "restart {crashed}" }
+  @down = region
+  "crash {region}"
+}
