@@ -14,6 +14,8 @@ const month_count = 3
 type Author {
   rng: random.Rng,
   reader_count: ReaderCount,
+  // A restart reads every record again, so a long run has no more crashes than a middling one.
+  crash_chance: F64,
   clocks: List<Month> = List.filled(regions.size, first_month),
   is_split: Bool = false,
   down: Text? = none,
@@ -22,7 +24,8 @@ type Author {
 }
 
 pub fn scenario(seed: u64, step_count: u32, reader_count: ReaderCount) -> Text {
-  var author = Author { rng: random.new(seed), reader_count }
+  crash_chance = 500.0 / F64(max(step_count, 500))
+  var author = Author { rng: random.new(seed), reader_count, crash_chance }
   var text = """
     regions {regions.join(" ")}
     allowance 3
@@ -59,7 +62,7 @@ fn Author.next_step(edit self, true_month: Month) -> Text {
       @is_split = not @is_split
       if @is_split { "split {region}" } else { "heal" }
     }
-    75..=78 => @crash_or_restart(region)
+    75..=78 if @rng.chance(@crash_chance) => @crash_or_restart(region)
     // A crash shouldn't last for most of a short run.
     79..=88 if @down is not none => @crash_or_restart(region)
     else => "wait {@rng.between(2, 8)}"

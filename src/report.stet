@@ -45,13 +45,15 @@ pub fn allowances(nodes: [Node], visitors: Set<Identity>) -> Text {
 }
 
 fn month_table(month: Month, ledger: Ledger, allowance: Size, visitors: Set<Identity>) -> Text {
-  var rows: List<List<Text>> = [[months.name(month), "charged", "gifted", "allowance"]]
+  var rows: List<List<Text>> = [["month", "charged", "gifted", "allowance", "reader"]]
   for leader, identities in visitors.keys().group_by(identity => ledger.leader(identity)) {
     rows.push([
-      identities.map(identity => "{identity}").sorted().join(" + "),
+      months.name(month),
       "{ledger.credits_used(leader)}",
       "{ledger.gift_count(leader)}",
       left(ledger, allowance, leader),
+      // This comes last, so that one reader with many names doesn't widen every row.
+      identities.map(identity => "{identity}").sorted().join(" + "),
     ])
   }
 

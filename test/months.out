@@ -28,13 +28,13 @@ t=50   north    clock says 2027-03, drops 2027-01
 t=50   west     bob reads chess: opened for a credit, 1 left in 2027-03
 t=55   network  settles: every region is up, and has heard from the others
 
-2027-02  charged  gifted  allowance
-anon-1         0       0  2 left
-bob            2       0  0 left
+month    charged  gifted  allowance  reader
+2027-02        0       0  2 left     anon-1
+2027-02        2       0  0 left     bob
 
-2027-03  charged  gifted  allowance
-anon-1         0       0  2 left
-bob            1       0  1 left
+month    charged  gifted  allowance  reader
+2027-03        0       0  2 left     anon-1
+2027-03        1       0  1 left     bob
 
 Extra articles given away during splits: 0
 Extra articles given away while news was on its way: 0

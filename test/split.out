@@ -14,8 +14,8 @@ t=2    east     anon-1 signs in as ann: 0 left (1 over) in 2027-01
 t=2    east     anon-1 reads rugby: refused, 0 left (1 over) in 2027-01
 t=7    network  settles: every region is up, and has heard from the others
 
-2027-01       charged  gifted  allowance
-ann + anon-1        3       1  0 left (1 over)
+month    charged  gifted  allowance        reader
+2027-01        3       1  0 left (1 over)  ann + anon-1
 
 Extra articles given away during splits: 1
   opera to ann, by west in 2027-01

@@ -1,0 +1,31 @@
+#!/bin/sh
+# Runs large scenarios through the built program, $PROGRAM, which would crawl if it were quadratic.
+set -eu
+
+"$PROGRAM" random --steps 100000 --readers 5000 > out
+grep -q '^Messages: ' out
+
+# Each of 20,000 readers uses all three credits on each side of a split, with one article in common.
+awk 'BEGIN {
+  print "regions east west"
+  print "network delay 1..5 loss 20% repeats 20%"
+  print "split east"
+  for (i = 0; i < 20000; i++) {
+    for (n = 1; n <= 3; n++) { print "read east r" i " a" n; print "read west r" i " a" (n + 2) }
+    if (i % 100 == 0) print "wait 1"
+  }
+}' | "$PROGRAM" play > out
+grep -qx 'Extra articles given away during splits: 40000' out
+test "$(grep -c '^2027-01  *5  *0  0 left (2 over)' out)" = 20000
+
+# A chain of sign-ins across two regions makes one reader of 20,000 browsers, beside 20,000 others.
+awk 'BEGIN {
+  print "regions east west"
+  for (i = 0; i < 20000; i++) {
+    print "read east anon-" i " a" i
+    print "sign-in west anon-" i " u" i
+    print "sign-in east anon-" i " u" (i + 1)
+    print "read west r" i " a1"
+  }
+}' | "$PROGRAM" play > out
+grep -q '^2027-01  *20000  *0  0 left (19997 over)' out
