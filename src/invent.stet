@@ -52,15 +52,20 @@ fn Author.next_step(edit self, true_month: Month) -> Text {
   }
 
   match @rng.below(100) {
+    // Splits are what a run is meant to show, so the network is seldom whole for long.
+    0..=9 if not @is_split => {
+      @is_split = true
+      "split {region}"
+    }
     0..=53 => "read {region} {@identity()} {@pick(articles)}"
     54..=61 => @gift(region)
     62..=67 => {
       name = @name()
       "sign-in {region} anon-{name} {name}"
     }
-    68..=74 => {
-      @is_split = not @is_split
-      if @is_split { "split {region}" } else { "heal" }
+    68..=72 if @is_split => {
+      @is_split = false
+      "heal"
     }
     75..=78 if @rng.chance(@crash_chance) => @crash_or_restart(region)
     // A crash shouldn't last for most of a short run.
