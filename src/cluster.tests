@@ -1,5 +1,6 @@
 import random
 import ./history { Article }
+import ./ledger { Ledger }
 import ./model
 import ./node { Request }
 import ./readers { Identity }
@@ -79,8 +80,12 @@ fn Witness.saw(edit self, month: Month, record: SampleRecord) {
 
 fn pick<T: Copy>(edit rng: random.Rng, items: [T]) -> T { items[rng.below(items.size)] }
 
-// Clocks here stay within two months, so that no region drops a record that another still needs.
-fn take_a_step(edit cluster: Cluster, edit witness: Witness, edit rng: random.Rng) {
+fn take_a_step(
+  edit cluster: Cluster,
+  edit witness: Witness,
+  edit rng: random.Rng,
+  month_count: Int,
+) {
   region = rng.below(3)
   match rng.below(40) {
     0..=15 => if edit cluster.node(region) is some(node) {
@@ -101,27 +106,44 @@ fn take_a_step(edit cluster: Cluster, edit witness: Witness, edit rng: random.Rn
     19 | 20 => cluster.network.heal()
     21 | 22 => _ = cluster.crash(region)
     23..=26 => _ = cluster.restart(region)
-    27 => cluster.set_clock(region, january + rng.below(2))
+    27 => cluster.set_clock(region, january + rng.below(month_count))
     else => cluster.tick()
   }
 }
 
-test "whatever fails, the rules hold, and every region ends up matching the model" (seed: u64) {
-  var cluster = new_cluster(seed), witness = Witness {}, rng = random.new(Int(seed / 2) + 1)
+fn run_with_faults(seed: u64, month_count: Int) -> (List<Node>, Witness) {
+  var cluster = new_cluster(seed), witness = Witness {}, rng = random.stream(seed, 1)
   cluster.network.faults = Faults { min_delay: 0, max_delay: 6, loss: 30, repeats: 30 }
-  for _ in 0..120 { take_a_step(edit cluster, edit witness, edit rng) }
-  nodes = cluster.settle()
+  for _ in 0..120 {
+    take_a_step(edit cluster, edit witness, edit rng, month_count)
+  }
 
-  for month, records in witness.records {
-    for visitor in visitors() {
-      used = model.credits_used(records, visitor)
-      opened = Story.all.filter(story => model.has_opened(records, visitor, story))
-      for node in nodes {
-        ledger = node.ledgers[month]
-        expect ledger.credits_used(visitor.identity()) == used
-        expect Story.all.filter(story => ledger.can_read(visitor.identity(), story.article()))
-          == opened
-      }
+  (cluster.settle(), witness)
+}
+
+fn expect_to_match(ledger: Ledger, records: [SampleRecord]) {
+  for visitor in visitors() {
+    expect ledger.credits_used(visitor.identity()) == model.credits_used(records, visitor)
+    for story in Story.all {
+      expect ledger.can_read(visitor.identity(), story.article())
+        == model.has_opened(records, visitor, story)
     }
+  }
+}
+
+test "whatever fails, the rules hold, and every region ends up matching the model" (seed: u64) {
+  (nodes, witness) = run_with_faults(seed, month_count: 2)
+  for month, records in witness.records {
+    for node in nodes { expect_to_match(node.ledgers[month], records) }
+  }
+}
+
+test "with clocks that are months apart, the same holds of each month that nobody dropped" (
+  seed: u64,
+) {
+  (nodes, witness) = run_with_faults(seed, month_count: 5)
+  for month, records in witness.records {
+    if nodes.any(node => month < node.month - 1) { continue }
+    for node in nodes { expect_to_match(node.ledgers[month], records) }
   }
 }

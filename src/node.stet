@@ -48,6 +48,13 @@ pub fn Policy.is_gift(self, request: Request) -> Bool {
   request.link is some(link) and link.opens(@gift_key, request.article)
 }
 
+// Whether every month but `month` is exactly as it was.
+spec fn Node.changed_only(self, month: Month, before: Map<Month, Ledger>) -> Bool {
+  every other: Month {
+    other == month or identical(@ledgers.get(other), before.get(other))
+  }
+}
+
 pub fn Node.open(edit self, request: Request) -> Verdict {
   spec before = old @ledgers[@month]
   spec identity = request.identity
@@ -74,6 +81,8 @@ pub fn Node.open(edit self, request: Request) -> Verdict {
     }
   }
 
+  claim @changed_only(@month, old @ledgers)
+
   is_gift = @policy.is_gift(request)
   edit ledger = @ledgers[@month]
   verdict = access.decide(ledger, @policy.allowance, request.identity, request.article, is_gift)
@@ -86,6 +95,7 @@ pub fn Node.open(edit self, request: Request) -> Verdict {
 
 pub fn Node.sign_in(edit self, browser: Identity, account: Identity) {
   claim @month == old @month and @current().covers(old @ledgers[@month])
+  claim @changed_only(@month, old @ledgers)
   claim @current().is_same_reader(browser, account)
 
   // Signing in charges for nothing that neither history had paid for.
@@ -103,6 +113,11 @@ pub fn Node.merge(edit self, month: Month, records: [Record]) {
 
   // Records from any other month leave this month exactly as it was.
   claim if month != @month { identical(@current(), old @ledgers[@month]) }
+  claim @changed_only(month, old @ledgers)
+  claim every record in @current().log {
+    (old @ledgers[@month]).log.has(record) or records.has(record)
+  }
+
   claim if month >= @oldest_month() {
     @ledgers.get(month) is some(ledger) and every record in records { ledger.knows(record) }
   }
@@ -119,6 +134,10 @@ pub fn Node.set_clock(edit self, month: Month) {
   claim match (old @ledgers).get(@month) {
     some(waiting) => identical(@current(), waiting)
     none => @current().log.is_empty()
+  }
+
+  claim every later: Month {
+    if later > @month { identical(@ledgers.get(later), (old @ledgers).get(later)) }
   }
 
   if month <= @month { return }
