@@ -26,3 +26,18 @@
    new article exactly when it knows that I've used all my credits.
 6. **The regions end up agreeing.** Once they have heard from each other, they give me the same
    answers, whatever was delayed, repeated or lost on the way.
+
+## Other rules
+- A gift link to an article that has already used a credit gives that credit back, even if the two
+  reads were in different regions.
+- A link to a different article, or one whose region was down when it was shared, is ignored, and
+  the request is decided like any other.
+- An article that was opened last month, even as a gift, is a new article this month.
+- A reader who is over the limit has no credits left, and owes nothing next month.
+- A region goes by its own clock, and never goes back to an earlier month. Records from a month that
+  it hasn't reached wait there until it does.
+- A region keeps last month's records, for regions whose clocks are behind. It drops older ones,
+  whether or not they have been passed on.
+- A region that's down answers nobody, and a read or a sign-in that's sent to it leaves no record.
+- An extra article counts as "during splits" if the network was split as it was opened. It stays
+  counted even if a gift later returns its credit.
