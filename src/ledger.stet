@@ -30,11 +30,7 @@ pub fn Ledger.replay(log: [Record]) -> Ledger {
   claim result.log == log
 
   var ledger = Ledger()
-  for at, record in log {
-    invariant ledger.log == log[..at]
-
-    ledger.append(record)
-  }
+  for record in log { ledger.append(record) }
 
   ledger
 }
@@ -109,13 +105,7 @@ pub fn Ledger.merge(edit self, records: [Record]) {
   // No record is made up.
   claim every record in @log { (old @log).has(record) or records.has(record) }
 
-  for at, record in records {
-    invariant @covers(old self)
-    invariant every done in records[..at] { @knows(done) }
-    invariant every each in @log { (old @log).has(each) or records.has(each) }
-
-    @add(record)
-  }
+  for record in records { @add(record) }
 }
 
 pub fn Ledger.add(edit self, record: Record) {
