@@ -11,7 +11,7 @@ given away.
     tmp/main random --seed 7              # makes up a scenario and plays it
     tmp/main random --steps 500 --readers 10 --print-scenario
 
-The first of those plays [scenarios/split.txt](scenarios/split.txt), and prints:
+Playing [scenarios/split.txt](scenarios/split.txt) prints:
 
     Readers get 2 free articles a month.
 
@@ -74,7 +74,7 @@ These are proved of a node, for any records in any order:
   most one credit, and a gifted one uses none.
 - A request is refused exactly when the article is new to the reader, there's no valid gift link,
   and the node knows of no credit left.
-- No request, sign-in or merge makes an article unreadable in its month. A node that restarts from
+- No request, sign-in or merge takes away an article of the current month. A node that restarts from
   its logs has the same month, and the same readable and charged articles in it.
 - Requests, sign-ins and merged records change only their own month, and a new month starts with
   only its own records. Months before last month are dropped.
