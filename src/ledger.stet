@@ -97,6 +97,24 @@ pub spec fn Ledger.covers(self, other: Ledger) -> Bool {
     })
 }
 
+// Whether `who` has just the names, articles and gifts that `a` and `b` had between them `before`.
+pub spec fn Ledger.pools(self, who: Identity, before: Ledger, a: Identity, b: Identity) -> Bool {
+  (every name: Identity {
+    @is_same_reader(who, name) == (before.is_same_reader(a, name) or before.is_same_reader(b, name))
+  })
+    and (every article: Article {
+      @can_read(who, article) == (before.can_read(a, article) or before.can_read(b, article))
+    })
+    and (every article: Article {
+      @is_gifted(who, article) == (before.is_gifted(a, article) or before.is_gifted(b, article))
+    })
+}
+
+// Whether `who` has the same names, articles and gifts in both.
+pub spec fn Ledger.agrees_on(self, who: Identity, other: Ledger) -> Bool {
+  @pools(who, other, who, who)
+}
+
 // Takes in records from elsewhere, which may be repeats and may come in any order.
 pub fn Ledger.merge(edit self, records: [Record]) {
   claim @covers(old self)

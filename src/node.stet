@@ -81,7 +81,32 @@ pub fn Node.open(edit self, request: Request) -> Verdict {
     }
   }
 
-  claim @changed_only(@month, old @ledgers)
+  // Nobody is joined, and only this reader gains anything: this article, on the verdict's terms.
+  claim every a: Identity, b: Identity {
+    @current().is_same_reader(a, b) == before.is_same_reader(a, b)
+  }
+
+  claim every who: Identity, what: Article {
+    if @current().can_read(who, what) and not before.can_read(who, what) {
+      result != :refused and what == article and before.is_same_reader(who, identity)
+    }
+  }
+
+  claim every who: Identity, what: Article {
+    if @current().is_gifted(who, what) and not before.is_gifted(who, what) {
+      result == :gifted and what == article and before.is_same_reader(who, identity)
+    }
+  }
+
+  // A request costs one credit at most, and never one that the reader doesn't have.
+  claim if result == :charged {
+    @current().credits_used(identity) == before.credits_used(identity) + 1
+      and @current().credits_used(identity) <= @policy.allowance
+  } else {
+    @current().credits_used(identity) <= before.credits_used(identity)
+  }
+
+  claim @policy == old @policy and @changed_only(@month, old @ledgers)
 
   is_gift = @policy.is_gift(request)
   edit ledger = @ledgers[@month]
@@ -94,14 +119,24 @@ pub fn Node.open(edit self, request: Request) -> Verdict {
 }
 
 pub fn Node.sign_in(edit self, browser: Identity, account: Identity) {
-  claim @month == old @month and @current().covers(old @ledgers[@month])
-  claim @changed_only(@month, old @ledgers)
+  spec before = old @ledgers[@month]
+
+  claim @month == old @month and @current().covers(before)
+  claim @policy == old @policy and @changed_only(@month, old @ledgers)
   claim @current().is_same_reader(browser, account)
 
   // Signing in charges for nothing that neither history had paid for.
   claim every article in @current().charged(account) {
-    (old @ledgers[@month]).charged(browser).has(article)
-      or (old @ledgers[@month]).charged(account).has(article)
+    before.charged(browser).has(article) or before.charged(account).has(article)
+  }
+
+  // The two readers get just what either had, and anyone else is left as they were.
+  claim every who: Identity {
+    if before.is_same_reader(who, browser) or before.is_same_reader(who, account) {
+      @current().pools(who, before, browser, account)
+    } else {
+      @current().agrees_on(who, before)
+    }
   }
 
   @ledgers[@month].add(:sign_in(browser, account))
@@ -162,7 +197,7 @@ pub fn Node.disk(self) -> Disk {
 }
 
 pub fn Node.restart(take policy: Policy, disk: Disk) -> Node {
-  claim result.month == disk.month
+  claim result.policy == policy and result.month == disk.month
   claim every month: Month { result.ledgers.has(month) == disk.logs.has(month) }
   claim every month, ledger in result.ledgers { ledger.log == disk.logs[month] }
 
@@ -178,4 +213,5 @@ pub proof fn a_crash_changes_no_answer(node: Node, identity: Identity, article: 
   claim restarted.current().can_read(identity, article)
     == node.current().can_read(identity, article)
   claim restarted.current().charged(identity) == node.current().charged(identity)
+  claim restarted.policy == node.policy and restarted.current().agrees_on(identity, node.current())
 }

@@ -48,6 +48,16 @@ test "a sign-in that puts a reader over the limit takes nothing back" {
   expect node.read("anon-1", "chess") == :refused
 }
 
+test "one reader's gift and sign-in do nothing for another" {
+  var node = new_node()
+  for article in ["tides", "vote"] { _ = node.read("bob", article) }
+  _ = node.read("anon-1", "opera", node.make_gift_link(Article("opera")))
+  node.sign_in(Identity("anon-1"), Identity("ann"))
+
+  expect node.read("ann", "opera") == :reopened and node.credits_left(Identity("ann")) == 2
+  expect node.read("bob", "opera") == :refused
+}
+
 fn charge(identity: Str, article: Str) -> Record {
   :grant(Grant { identity: Identity(identity), article: Article(article), payment: :credit })
 }

@@ -10,6 +10,7 @@ pub proof fn ledgers_agree(east: Ledger, west: Ledger, identity: Identity) {
   }
 
   claim east.credits_used(identity) == west.credits_used(identity)
+  claim east.agrees_on(identity, west)
 
   knowing_the_log_is_enough(east, west)
   knowing_the_log_is_enough(west, east)
