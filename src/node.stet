@@ -26,6 +26,9 @@ pub type Node {
   claim every month, _ in @ledgers { month >= @month - past_months_kept }
 
 pub fn Node.new(take policy: Policy, month: Month) -> Node {
+  claim result.policy == policy and result.month == month
+  claim every _, ledger in result.ledgers { ledger.log.is_empty() }
+
   var ledgers = Map<Month, Ledger>()
   ledgers[month] = Ledger()
   Node { policy, month, ledgers }
@@ -33,9 +36,16 @@ pub fn Node.new(take policy: Policy, month: Month) -> Node {
 
 pub fn Node.current(self) -> read Ledger { @ledgers[@month] }
 
+// A month that has no ledger has an empty log.
+pub spec fn Node.log(self, month: Month) -> [Record] {
+  if @ledgers.get(month) is some(ledger) { ledger.log } else { [] }
+}
+
 pub fn Node.oldest_month(self) -> Int { @month - past_months_kept }
 
 pub fn Node.credits_left(self, identity: Identity) -> Size {
+  claim result == max(@policy.allowance - @ledgers[@month].charged(identity).size, 0)
+
   access.credits_left(@current(), @policy.allowance, identity)
 }
 
@@ -148,10 +158,10 @@ pub fn Node.merge(edit self, month: Month, records: [Record]) {
 
   // Records from any other month leave this month exactly as it was.
   claim if month != @month { identical(@current(), old @ledgers[@month]) }
-  claim @changed_only(month, old @ledgers)
-  claim every record in @current().log {
-    (old @ledgers[@month]).log.has(record) or records.has(record)
-  }
+  claim @policy == old @policy and @changed_only(month, old @ledgers)
+
+  // No record is made up, even in a month that hasn't begun.
+  claim every record in @log(month) { (old self).log(month).has(record) or records.has(record) }
 
   claim if month >= @oldest_month() {
     @ledgers.get(month) is some(ledger) and every record in records { ledger.knows(record) }
@@ -163,7 +173,7 @@ pub fn Node.merge(edit self, month: Month, records: [Record]) {
 
 // A clock that goes back is ignored, since going back would take away this month's articles.
 pub fn Node.set_clock(edit self, month: Month) {
-  claim @month == max(month, old @month)
+  claim @policy == old @policy and @month == max(month, old @month)
 
   // A month starts with the records that were made in it, and nothing from before.
   claim match (old @ledgers).get(@month) {
@@ -171,8 +181,11 @@ pub fn Node.set_clock(edit self, month: Month) {
     none => @current().log.is_empty()
   }
 
-  claim every later: Month {
-    if later > @month { identical(@ledgers.get(later), (old @ledgers).get(later)) }
+  // Last month is kept as it was, and so is every month to come.
+  claim every other: Month {
+    if other == @month - 1 or other > @month {
+      identical(@ledgers.get(other), (old @ledgers).get(other))
+    }
   }
 
   if month <= @month { return }
