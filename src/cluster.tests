@@ -127,7 +127,13 @@ fn expect_to_match(ledger: Ledger, records: [SampleRecord]) {
     for story in Story.all {
       expect ledger.can_read(visitor.identity(), story.article())
         == model.has_opened(records, visitor, story)
+      expect ledger.is_gifted(visitor.identity(), story.article())
+        == model.was_given(records, visitor, story)
     }
+
+    expect Set.of(
+      visitors().filter(other => ledger.is_same_reader(visitor.identity(), other.identity()))
+    ) == model.same_reader(records, visitor)
   }
 }
 
@@ -138,12 +144,33 @@ test "whatever fails, the rules hold, and every region ends up matching the mode
   }
 }
 
-test "with clocks that are months apart, the same holds of each month that nobody dropped" (
-  seed: u64,
-) {
+// A record is lost if every region that had it drops its month. The others have to agree anyway.
+test "with clocks that are months apart, the regions that keep a month agree on it" (seed: u64) {
   (nodes, witness) = run_with_faults(seed, month_count: 5)
   for month, records in witness.records {
-    if nodes.any(node => month < node.month - 1) { continue }
-    for node in nodes { expect_to_match(node.ledgers[month], records) }
+    keepers = nodes.filter(node => month >= node.month - 1)
+    ledgers = keepers.map(node => copy (node.ledgers.get(month) else Ledger()))
+    surviving = records.filter(sample => ledgers.any(ledger => ledger.log.has(sample.record())))
+    for ledger in ledgers { expect_to_match(ledger, surviving) }
+
+    if keepers.size == nodes.size {
+      for ledger in ledgers { expect_to_match(ledger, records) }
+    }
   }
+
+  for (region, month, visitor, story) in witness.shown {
+    if month < nodes[region].month - 1 { continue }
+    expect nodes[region].ledgers[month].can_read(visitor.identity(), story.article())
+  }
+}
+
+test "two regions still share January's records after the one that made them has dropped it" {
+  var cluster = new_cluster(1)
+  cluster.network.split([[2]])
+  _ = cluster.running(0).open(Request { identity: Identity("ann"), article: Article("tides") })
+  _ = cluster.running(2).open(Request { identity: Identity("ann"), article: Article("vote") })
+  for _ in 0..2 { cluster.tick() }
+  cluster.set_clock(0, january + 2)
+
+  expect cluster.settle().map(node => node.credits_left(Identity("ann"))) == [2, 0, 0]
 }

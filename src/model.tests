@@ -2,9 +2,10 @@
 import ./samples { SampleRecord, Story, Visitor }
 
 // Everyone whom sign-ins connect to the visitor.
-fn same_reader(records: [SampleRecord], visitor: Visitor) -> Set<Visitor> {
-  var found = Set.of([visitor])
-  for _ in records {
+pub fn same_reader(records: [SampleRecord], visitor: Visitor) -> Set<Visitor> {
+  var found = Set.of([visitor]), size_before = 0
+  while found.size > size_before {
+    size_before = found.size
     for record in records {
       :signed_in(browser, account) = record else continue
       pair: List<Visitor> = [:anonymous(browser), :signed_in(account)]
@@ -19,6 +20,10 @@ pub fn has_opened(records: [SampleRecord], visitor: Visitor, story: Story) -> Bo
   same_reader(records, visitor).any(each => {
     records.has(:opened(each, story, :credit)) or records.has(:opened(each, story, :gift))
   })
+}
+
+pub fn was_given(records: [SampleRecord], visitor: Visitor, story: Story) -> Bool {
+  same_reader(records, visitor).any(each => records.has(:opened(each, story, :gift)))
 }
 
 pub fn credits_used(records: [SampleRecord], visitor: Visitor) -> Int {
