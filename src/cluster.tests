@@ -4,7 +4,7 @@ import ./ledger { Ledger }
 import ./model
 import ./node { Request }
 import ./readers { Identity }
-import ./samples { Account, Browser, SampleRecord, Story, Visitor, visitors }
+import ./samples { Account, Browser, SampleRecord, Story, Visitor, pick, visitors }
 
 const january: Month = 2027 * 12
 const allowance = 2
@@ -77,8 +77,6 @@ fn Witness.read(
 fn Witness.saw(edit self, month: Month, record: SampleRecord) {
   @records.get_or_insert(month, []).push(record)
 }
-
-fn pick<T: Copy>(edit rng: random.Rng, items: [T]) -> T { items[rng.below(items.size)] }
 
 fn take_a_step(
   edit cluster: Cluster,

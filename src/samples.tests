@@ -1,4 +1,5 @@
 // So few identities and articles that generated records often overlap.
+import random
 import ./history { Article, Payment }
 import ./readers { Identity }
 import ./records { Grant, Record }
@@ -31,3 +32,5 @@ pub fn SampleRecord.record(self) -> Record {
       :sign_in(Visitor.anonymous(browser).identity(), Visitor.signed_in(account).identity())
   }
 }
+
+pub fn pick<T: Copy>(edit rng: random.Rng, items: [T]) -> T { items[rng.below(items.size)] }

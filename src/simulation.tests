@@ -1,11 +1,15 @@
+import ./plots
 import ./samples { Account, Story }
 import ./scenario { parse }
+import ./world { World }
 
-fn output_of(text: Str) -> Text {
+fn printed_by(text: Str) -> Text {
   var output = ""
-  play(parse("regions east west\nallowance 1\n{text}"), piece => output.add(piece))
+  play(parse(text), piece => output.add(piece))
   output
 }
+
+fn output_of(text: Str) -> Text { printed_by("regions east west\nallowance 1\n{text}") }
 
 fn totals(during_splits: Int, on_its_way: Int, refusals: Int) -> List<Text> {
   [
@@ -71,4 +75,50 @@ test "with no gifts or sign-ins, the extras are the articles that readers got be
   })
 
   expect totals_of(text)[0] == totals(extras, 0, 0)[0]
+}
+
+type EventCount = Int where 0 <= it <= 150
+
+// Leaves out what the model doesn't work out: padding, the time taken to settle, and the traffic.
+fn modeled_lines(output: Str) -> List<Text> {
+  output.lines()
+    .filter(
+      line => not (line.is_blank() or line.contains(" settles: ") or line.starts_with("Messages: "))
+    )
+    .map(line => line.words().list().join(" "))
+}
+
+fn expect_same_lines(printed: Str, expected: Str) {
+  (printed_lines, expected_lines) = (modeled_lines(printed), modeled_lines(expected))
+  for at, line in expected_lines { expect printed_lines.get(at) == line }
+  expect printed_lines.size == expected_lines.size
+}
+
+test "every decision, allowance, table and extra that's printed is the model's" (
+  seed: u64,
+  event_count: EventCount,
+) {
+  plot = plots.draw(seed, event_count)
+  var world = World(plot.allowance), expected = world.heading()
+  for event in plot.events { expected += world.run(event) }
+  expect_same_lines(printed_by(plot.text()), expected + world.finish())
+}
+
+test "the drawn scenarios often reach each kind of outcome" {
+  outputs = List.filled_by(100, seed => printed_by(plots.draw(u64(seed), 150).text()))
+  for outcome in [
+    "opened again for free",
+    "opened as a gift",
+    "not a valid link",
+    "the region is down",
+    "over)",
+    "[extra]",
+    "[for lack of news]",
+    "during splits: 1",
+    "on its way: 1",
+    "but stays in",
+    "drops",
+  ] {
+    expect outputs.count(output => output.contains(outcome)) >= 10
+  }
 }

@@ -1,0 +1,106 @@
+// Drawn scenarios that have every kind of step, over few enough readers and articles to collide.
+import random
+import ./samples { Account, Browser, Story, Visitor, pick, visitors }
+
+pub type Place = east | west | north
+
+// A month is a position in this list, and a link is a position among those that were shared.
+pub const month_names: List<Text> = ["2026-11", "2026-12", "2027-01", "2027-02", "2027-03"]
+pub const max_delay = 4
+
+pub data Visit { place: Place, visitor: Visitor, story: Story, link: Int? }
+pub data Weather { min_delay: Int = 1, max_delay: Int = 1, loss: Int = 0, repeats: Int = 0 }
+
+pub type Event =
+  | read(Visit)
+  | share(Place, link: Int, Story)
+  | sign_in(Place, Browser, Account)
+  | network(Weather)
+  | split(sides: List<List<Place>>)
+  | heal
+  | crash(Place)
+  | restart(Place)
+  | set_clocks(month: Int, List<Place>)
+  | wait(ticks: Int)
+  | show
+
+pub data Plot { allowance: Int, seed: u64, events: List<Event> }
+
+pub fn Plot.text(self) -> Text {
+  "regions {names(Place.all)}\nallowance {@allowance}\nseed {@seed}\nstart {month_names[0]}\n"
+    + @events.map(event => event.line()).join("\n")
+}
+
+fn Event.line(self) -> Text {
+  match self {
+    :read(visit) =>
+      "read {visit.place.name} {visit.visitor.identity()} {visit.story.name}{visit.via()}"
+    :share(place, link, story) => "share {place.name} link-{link} {story.name}"
+    :sign_in(place, browser, account) => "sign-in {place.name} anon-{browser.name} {account.name}"
+    :network(weather) => "network delay {weather.min_delay}..{weather.max_delay} loss {weather.loss}% repeats {weather.repeats}%"
+    :split(sides) => "split {name_sides(sides)}"
+    :heal => "heal"
+    :crash(place) => "crash {place.name}"
+    :restart(place) => "restart {place.name}"
+    :set_clocks(month, places) => "month {month_names[month]} {names(places)}"
+    :wait(ticks) => "wait {ticks}"
+    :show => "show"
+  }
+}
+
+pub fn Visit.via(self) -> Text {
+  if @link is some(link) { " via link-{link}" } else { "" }
+}
+
+fn names(places: [Place]) -> Text { places.map(place => place.name).join(" ") }
+
+pub fn name_sides(sides: [List<Place>]) -> Text { sides.map(side => names(side)).join(" | ") }
+
+type Author { rng: random.Rng, month_count: Int, links: List<Story> = [] }
+
+pub fn draw(seed: u64, event_count: Size) -> Plot {
+  var rng = random.stream(seed, 1)
+  (allowance, month_count) = (rng.between(0, 3), rng.between(1, month_names.size))
+  var author = Author { rng, month_count }
+  Plot { allowance, seed, events: List.filled_by(event_count, _ => author.event()) }
+}
+
+fn Author.event(edit self) -> Event {
+  place = pick(edit @rng, Place.all)
+  match @rng.below(60) {
+    0..=24 => :read(@visit(place))
+    25 | 26 => {
+      story = pick(edit @rng, Story.all)
+      @links.push(story)
+      :share(place, @links.size - 1, story)
+    }
+    27 | 28 => :sign_in(place, pick(edit @rng, Browser.all), pick(edit @rng, Account.all))
+    29..=31 => :network(@weather())
+    32 | 33 => :split([[place], Place.all.filter(other => other != place)])
+    34 => :split([[:east], [:west], [:north]])
+    35..=37 => :heal
+    38 | 39 => :crash(place)
+    40..=45 => :restart(place)
+    46 => :set_clocks(
+      @rng.below(@month_count),
+      if @rng.chance(0.2) { copy Place.all } else { [place] },
+    )
+    47 => :show
+    else => :wait(@rng.between(1, 2))
+  }
+}
+
+fn Author.visit(edit self, place: Place) -> Visit {
+  (visitor, story) = (pick(edit @rng, visitors()), pick(edit @rng, Story.all))
+  if @links.is_empty() or @rng.chance(0.8) { return Visit { place, visitor, story, link: none } }
+
+  link = @rng.below(@links.size)
+  Visit { place, visitor, story: if @rng.chance(0.6) { @links[link] } else { story }, link }
+}
+
+// The delay is exact and the loss is all or nothing, so a model can tell when each message arrives.
+fn Author.weather(edit self) -> Weather {
+  delay = @rng.between(0, max_delay)
+  loss = if @rng.chance(0.2) { 100 } else { 0 }
+  Weather { min_delay: delay, max_delay: delay, loss, repeats: @rng.between(0, 100) }
+}

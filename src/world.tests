@@ -1,0 +1,259 @@
+// A slow model of a whole run, and of what it prints, written from README.md and NOTES.md. It has
+// no logs or positions: a region that's asked for news sends everything that it knows.
+import ./model
+import ./plots { Event, Place, Visit, Weather, month_names }
+import ./samples { Account, Browser, SampleRecord, Story, Visitor }
+
+type Facts = Set<(Int, SampleRecord)>  // Each record has its month.
+
+type Office {
+  is_up: Bool = true,
+  clock: Int = 0,
+  month: Int = 0,
+  months_begun: Set<Int> = Set.of([0]),
+  known: Facts = Set(),
+}
+
+// One that has no news asks for some.
+type Letter { due: Int, from: Place, to: Place, news: Facts? }
+
+pub type World {
+  allowance: Int,
+  offices: List<Office> = List.filled(Place.all.size, Office {}),
+  happened: Facts = Set(),
+  links: Map<Int, Story> = Map(),
+  visitors: Set<Visitor> = Set(),
+  now: Int = 0,
+  weather: Weather = Weather {},
+  sides: List<List<Place>> = [],
+  mail: List<Letter> = [],
+  extras_in_splits: List<Text> = [],
+  other_extras: List<Text> = [],
+  needless_refusals: Int = 0,
+}
+
+pub fn World.new(allowance: Int) -> World { World { allowance } }
+
+pub fn World.heading(self) -> Text {
+  "Readers get {@allowance} free {if @allowance == 1 { "article" } else { "articles" }} a month.\n"
+}
+
+fn in_month(facts: Facts, month: Int) -> List<SampleRecord> {
+  facts.keys().filter(fact => fact.0 == month).map(fact => fact.1)
+}
+
+fn Office.learn(edit self, facts: Facts) {
+  @known.extend(facts.keys().filter(fact => fact.0 >= @month - 1))
+}
+
+fn Office.kept_months(self) -> Set<Int> { @months_begun.union(Set.of(@known.map(fact => fact.0))) }
+
+// Returns the months that it drops.
+fn Office.follow_clock(edit self) -> List<Int> {
+  kept_before = @kept_months()
+  month = max(@month, @clock)
+  @month = month
+  @months_begun.add(month)
+  @months_begun.retain(begun => begun >= month - 1)
+  @known.retain(fact => fact.0 >= month - 1)
+  kept_before.difference(@kept_months()).keys().sorted()
+}
+
+// Returns what the event prints.
+pub fn World.run(edit self, event: Event) -> Text {
+  match event {
+    :read(visit) => @say(visit.place.name, @read(visit))
+    :share(place, link, story) => @say(place.name, @share(place, link, story))
+    :sign_in(place, browser, account) => @say(place.name, @sign_in(place, browser, account))
+    :set_clocks(month, places) =>
+      places.map(place => @say(place.name, @set_clock(place, month))).join("")
+    :crash(place) => {
+      was_up = replace(edit @offices[Int(place)].is_up, false)
+      @say(place.name, if was_up { "crashes" } else { "is already down" })
+    }
+    :restart(place) => {
+      was_up = replace(edit @offices[Int(place)].is_up, true)
+      _ = @offices[Int(place)].follow_clock()
+      @say(place.name, if was_up { "is already up" } else { "restarts" })
+    }
+    :network(weather) => {
+      @weather = weather
+      Weather { min_delay, max_delay, loss, repeats } = weather
+      @say("network", "has delay {min_delay}..{max_delay}, loss {loss}%, repeats {repeats}%")
+    }
+    :split(sides) => {
+      @sides = sides
+      @say("network", "splits: {plots.name_sides(sides)}")
+    }
+    :heal => {
+      @sides = []
+      @say("network", "heals")
+    }
+    :wait(ticks) => {
+      for _ in 0..ticks { @tick() }
+      ""
+    }
+    :show => @views()
+  }
+}
+
+fn World.say(self, speaker: Str, text: Str) -> Text { "t={@now} {speaker} {text}\n" }
+
+const no_answer = "no answer, the region is down"
+
+fn World.record(edit self, place: Place, record: SampleRecord) {
+  edit office = @offices[Int(place)]
+  office.known.add((office.month, record))
+  @happened.add((office.month, record))
+}
+
+fn World.read(edit self, visit: Visit) -> Text {
+  Visit { place, visitor, story, link } = visit
+  @visitors.add(visitor)
+  var action = "{visitor.identity()} reads {story.name}{visit.via()}"
+  office = @offices[Int(place)]
+  if not office.is_up { return "{action}: {no_answer}" }
+
+  if link is some(number) and @links.get(number) == story {
+    @record(place, :opened(visitor, story, :gift))
+    return "{action}: opened as a gift, {@balance(place, visitor)}"
+  }
+
+  if link is not none { action += " (not a valid link)" }
+  known = in_month(office.known, office.month)
+  is_opened = @may_open(known, visit)
+  mark = @judge(visit, office.month, is_opened)
+  outcome = if not is_opened {
+    "refused"
+  } else if model.has_opened(known, visitor, story) {
+    "opened again for free"
+  } else {
+    @record(place, :opened(visitor, story, :credit))
+    "opened for a credit"
+  }
+
+  "{action}: {outcome}, {@balance(place, visitor)}{mark}"
+}
+
+fn World.may_open(self, records: [SampleRecord], visit: Visit) -> Bool {
+  model.has_opened(records, visit.visitor, visit.story)
+    or model.credits_used(records, visit.visitor) < @allowance
+}
+
+// Counts a decision that knowing everything would have changed, and returns its mark.
+fn World.judge(edit self, visit: Visit, month: Int, is_opened: Bool) -> Text {
+  if is_opened == @may_open(in_month(@happened, month), visit) { return "" }
+  if not is_opened {
+    @needless_refusals += 1
+    return " [for lack of news]"
+  }
+
+  edit extras = if @sides.is_empty() { @other_extras } else { @extras_in_splits }
+  Visit { place, visitor, story, .. } = visit
+  extras.push("{story.name} to {visitor.identity()}, by {place.name} in {month_names[month]}\n")
+  " [extra]"
+}
+
+fn World.share(edit self, place: Place, link: Int, story: Story) -> Text {
+  action = "makes gift link link-{link} to {story.name}"
+  if not @offices[Int(place)].is_up { return "{action}: {no_answer}" }
+  @links[link] = story
+  action
+}
+
+fn World.sign_in(edit self, place: Place, browser: Browser, account: Account) -> Text {
+  @visitors.extend([:anonymous(browser), :signed_in(account)])
+  action = "anon-{browser.name} signs in as {account.name}"
+  if not @offices[Int(place)].is_up { return "{action}: {no_answer}" }
+  @record(place, :signed_in(browser, account))
+  "{action}: {@balance(place, :signed_in(account))}"
+}
+
+fn World.set_clock(edit self, place: Place, month: Int) -> Text {
+  edit office = @offices[Int(place)]
+  office.clock = month
+  var text = "clock says {month_names[month]}"
+  if not office.is_up { return text }
+  if month < office.month { text += ", but stays in {month_names[office.month]}" }
+  for dropped in office.follow_clock() { text += ", drops {month_names[dropped]}" }
+  text
+}
+
+fn World.connects(self, from: Place, to: Place) -> Bool {
+  @sides.all(side => side.has(from) == side.has(to))
+}
+
+fn World.post(edit self, from: Place, to: Place, take news: Facts?) {
+  if @weather.loss > 0 or not @connects(from, to) { return }
+  @mail.push(Letter { due: @now + @weather.max_delay, from, to, news })
+}
+
+fn World.tick(edit self) {
+  for from in Place.all {
+    if not @offices[Int(from)].is_up { continue }
+    for to in Place.all {
+      if to != from { @post(from, to, none) }
+    }
+  }
+
+  @now += 1
+  while @mail.find_min_by(letter => letter.due) is some(at) and @mail[at].due <= @now {
+    Letter { from, to, news, .. } = @mail.remove(at)
+    if not @connects(from, to) or not @offices[Int(to)].is_up { continue }
+    match news {
+      some(facts) => @offices[Int(to)].learn(facts)
+      none => @post(to, from, @offices[Int(to)].known)
+    }
+  }
+}
+
+fn World.left(self, records: [SampleRecord], visitor: Visitor) -> Text {
+  left = @allowance - model.credits_used(records, visitor)
+  if left >= 0 { "{left} left" } else { "0 left ({-left} over)" }
+}
+
+fn World.balance(self, place: Place, visitor: Visitor) -> Text {
+  office = @offices[Int(place)]
+  if not office.is_up { return "down" }
+  "{@left(in_month(office.known, office.month), visitor)} in {month_names[office.month]}"
+}
+
+fn World.views(self) -> Text {
+  var text = "reader east west north\n"
+  for visitor in @visitors {
+    text += "{visitor.identity()} {Place.all.map(place => @balance(place, visitor)).join(" ")}\n"
+  }
+
+  text
+}
+
+// Returns the last tables and totals. Whatever a region has, or is being sent, reaches them all.
+pub fn World.finish(edit self) -> Text {
+  for edit office in @offices { _ = office.follow_clock() }
+  for letter in @mail {
+    if letter.news is some(facts) { @offices[Int(letter.to)].learn(facts) }
+  }
+
+  surviving = Set.of(@offices.flat_map(office => office.known.keys()))
+  months = Set.of(@offices.flat_map(office => office.kept_months().keys())).keys().sorted()
+  months.map(month => @table(month, in_month(surviving, month))).join("")
+    + "Extra articles given away during splits: {@extras_in_splits.size}\n"
+    + @extras_in_splits.join("")
+    + "Extra articles given away while news was on its way: {@other_extras.size}\n"
+    + @other_extras.join("")
+    + "Refusals for lack of news: {@needless_refusals}\n"
+}
+
+fn World.table(self, month: Int, records: [SampleRecord]) -> Text {
+  var rows = Set<Text>()  // Each of a reader's names gives the same row.
+  for visitor in @visitors {
+    charged = model.credits_used(records, visitor)
+    gifted = Story.all.count(story => model.was_given(records, visitor, story))
+    names = model.same_reader(records, visitor).map(each => "{each.identity()}").sorted()
+    rows.add(
+      "{month_names[month]} {charged} {gifted} {@left(records, visitor)} {names.join(" + ")}\n"
+    )
+  }
+
+  "month charged gifted allowance reader\n" + rows.keys().join("")
+}
