@@ -6,7 +6,7 @@ pub type Place = east | west | north
 
 // A month is a position in this list, and a link is a position among those that were shared.
 pub const month_names: List<Text> = ["2026-11", "2026-12", "2027-01", "2027-02", "2027-03"]
-pub const max_delay = 4
+const max_delay = 4
 
 pub data Visit { place: Place, visitor: Visitor, story: Story, link: Int? }
 pub data Weather { min_delay: Int = 1, max_delay: Int = 1, loss: Int = 0, repeats: Int = 0 }
@@ -56,12 +56,15 @@ fn names(places: [Place]) -> Text { places.map(place => place.name).join(" ") }
 
 pub fn name_sides(sides: [List<Place>]) -> Text { sides.map(side => names(side)).join(" | ") }
 
-type Author { rng: random.Rng, month_count: Int, links: List<Story> = [] }
+// A steady network has exact delays, and loses all or nothing, so a model can follow each message.
+pub type Climate = steady | erratic
 
-pub fn draw(seed: u64, event_count: Size) -> Plot {
+type Author { rng: random.Rng, climate: Climate, month_count: Int, links: List<Story> = [] }
+
+pub fn draw(seed: u64, event_count: Size, climate: Climate) -> Plot {
   var rng = random.stream(seed, 1)
   (allowance, month_count) = (rng.between(0, 3), rng.between(1, month_names.size))
-  var author = Author { rng, month_count }
+  var author = Author { rng, climate, month_count }
   Plot { allowance, seed, events: List.filled_by(event_count, _ => author.event()) }
 }
 
@@ -98,9 +101,15 @@ fn Author.visit(edit self, place: Place) -> Visit {
   Visit { place, visitor, story: if @rng.chance(0.6) { @links[link] } else { story }, link }
 }
 
-// The delay is exact and the loss is all or nothing, so a model can tell when each message arrives.
 fn Author.weather(edit self) -> Weather {
-  delay = @rng.between(0, max_delay)
-  loss = if @rng.chance(0.2) { 100 } else { 0 }
-  Weather { min_delay: delay, max_delay: delay, loss, repeats: @rng.between(0, 100) }
+  (delay, repeats) = (@rng.between(0, max_delay), @rng.between(0, 100))
+  match @climate {
+    :steady => Weather {
+      min_delay: delay,
+      max_delay: delay,
+      loss: if @rng.chance(0.2) { 100 } else { 0 },
+      repeats,
+    }
+    :erratic => Weather { min_delay: 0, max_delay: 2 * delay, loss: @rng.between(0, 60), repeats }
+  }
 }

@@ -22,15 +22,18 @@ type Simulation {
   visitors: Set<Identity> = Set(),
 }
 
-// Passes the output to `print` as it's made, in whole lines.
-pub fn play<E>(scenario: Scenario, print: fn(Str) fails E) {
+fn Simulation.new(scenario: Scenario) -> Simulation {
   policy = Policy { allowance: scenario.allowance, gift_key }
-  var simulation = Simulation {
+  Simulation {
     cluster: Cluster(policy, scenario.regions.size, scenario.start, scenario.seed),
     audit: Audit(scenario.allowance),
     regions: scenario.regions,
   }
+}
 
+// Passes the output to `print` as it's made, in whole lines.
+pub fn play<E>(scenario: Scenario, print: fn(Str) fails E) {
+  var simulation = Simulation(scenario)
   print("Readers get {scenario.allowance.with_noun("free article", "free articles")} a month.\n\n")
   for step in scenario.steps { print(simulation.run(step)) }
   print(simulation.finish())

@@ -1,4 +1,4 @@
-import ./plots
+import ./plots { Climate, Place }
 import ./samples { Account, Story }
 import ./scenario { parse }
 import ./world { World }
@@ -98,14 +98,41 @@ test "every decision, allowance, table and extra that's printed is the model's" 
   seed: u64,
   event_count: EventCount,
 ) {
-  plot = plots.draw(seed, event_count)
+  plot = plots.draw(seed, event_count, :steady)
   var world = World(plot.allowance), expected = world.heading()
   for event in plot.events { expected += world.run(event) }
   expect_same_lines(printed_by(plot.text()), expected + world.finish())
 }
 
+fn Simulation.tell_what_arrived(self, edit world: World, start: Month) {
+  for place in Place.all {
+    node = @cluster.node(Int(place)) else continue
+    world.hear(place, (month, sample) => {
+      node.ledgers.get(start + month) is some(ledger) and ledger.log.has(sample.record())
+    })
+  }
+}
+
+test "on an erratic network, what's printed is the model's, given the news that got through" (
+  seed: u64,
+  event_count: EventCount,
+) {
+  plot = plots.draw(seed, event_count, :erratic)
+  parsed = parse(plot.text())
+  var simulation = Simulation(parsed), world = World(plot.allowance)
+  for at, event in plot.events {
+    expect_same_lines(simulation.run(parsed.steps[at]), world.run(event))
+    if event is :wait(_) { simulation.tell_what_arrived(edit world, parsed.start) }
+  }
+
+  ending = simulation.finish()
+  simulation.tell_what_arrived(edit world, parsed.start)
+  expect_same_lines(ending, world.finish())
+}
+
 test "the drawn scenarios often reach each kind of outcome" {
-  outputs = List.filled_by(100, seed => printed_by(plots.draw(u64(seed), 150).text()))
+  climate = each(Climate.all)
+  outputs = List.filled_by(100, seed => printed_by(plots.draw(u64(seed), 150, climate).text()))
   for outcome in [
     "opened again for free",
     "opened as a gift",

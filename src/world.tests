@@ -184,8 +184,16 @@ fn World.connects(self, from: Place, to: Place) -> Bool {
 }
 
 fn World.post(edit self, from: Place, to: Place, take news: Facts?) {
-  if @weather.loss > 0 or not @connects(from, to) { return }
-  @mail.push(Letter { due: @now + @weather.max_delay, from, to, news })
+  is_certain = @weather.loss == 0 and @weather.min_delay == @weather.max_delay
+  if is_certain and @connects(from, to) {
+    @mail.push(Letter { due: @now + @weather.max_delay, from, to, news })
+  }
+}
+
+// Where messages are left to chance, the model has to be told which records got through. It only
+// believes in those that really happened, in the month that they happened in.
+pub fn World.hear(edit self, place: Place, has_arrived: fn(Int, SampleRecord) -> Bool) {
+  @offices[Int(place)].learn(@happened.filter(fact => has_arrived(fact.0, fact.1)))
 }
 
 fn World.tick(edit self) {
