@@ -1,15 +1,17 @@
 // Several nodes on a simulated network, each of which can crash.
+import ./access { Verdict }
 import ./gossip { Message, Progress }
 import ./months { Month }
 import ./network { Envelope, Faults, Network, Region }
-import ./node { Disk, Node, Policy }
+import ./node { Disk, Node, Policy, Request }
+import ./readers { Identity }
 
 // `progress` has an entry for each region.
 type Running { node: Node, progress: List<Progress> }
 type Machine = up(Running) | down(Disk)
 
 pub type Cluster {
-  pub network: Network<Message>,
+  pub readonly network: Network<Message>,
   policy: Policy,
   machines: List<Machine>,
   clocks: List<Month>,  // A region's clock keeps going while its node is down.
@@ -29,14 +31,32 @@ pub fn Cluster.new(take policy: Policy, region_count: Size, month: Month, seed: 
 }
 
 // Returns none while the region is down.
-pub fn Cluster.node(self, region: Region) -> edit Node? {
-  if edit @machines[region] is :up(running) { running.node } else { none }
+pub fn Cluster.node(self, region: Region) -> read Node? {
+  if @machines[region] is :up(running) { running.node } else { none }
+}
+
+pub fn Cluster.running(self, region: Region) -> read Node { @node(region) else panic("it's down") }
+
+// Returns none while the region is down.
+pub fn Cluster.open(edit self, region: Region, request: Request) -> Verdict? {
+  if edit @machines[region] is :up(running) { running.node.open(request) } else { none }
+}
+
+// Does nothing while the region is down.
+pub fn Cluster.sign_in(edit self, region: Region, browser: Identity, account: Identity) {
+  if edit @machines[region] is :up(running) { running.node.sign_in(browser, account) }
 }
 
 pub fn Cluster.set_clock(edit self, region: Region, month: Month) {
   @clocks[region] = month
-  if edit @node(region) is some(node) { node.set_clock(month) }
+  if edit @machines[region] is :up(running) { running.node.set_clock(month) }
 }
+
+pub fn Cluster.set_faults(edit self, faults: Faults) { @network.faults = faults }
+
+pub fn Cluster.split(edit self, sides: [List<Region>]) { @network.split(sides) }
+
+pub fn Cluster.heal(edit self) { @network.heal() }
 
 // Returns false if the region was down already.
 pub fn Cluster.crash(edit self, region: Region) -> ignorable Bool {
@@ -76,8 +96,7 @@ pub fn Cluster.settle(edit self) -> List<Node> {
     }
   }
 
-  nodes =
-    List.filled_by(@machines.size, region => copy (@node(region) else panic("it was restarted")))
+  nodes = List.filled_by(@machines.size, region => copy @running(region))
   if not nodes.all(node => nodes.all(other => has_heard_from(node, other))) {
     panic("the regions still disagree after settling")
   }

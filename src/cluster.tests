@@ -13,17 +13,15 @@ fn new_cluster(seed: u64) -> Cluster {
   Cluster(Policy { allowance, gift_key: "the newspaper's key" }, 3, january, seed)
 }
 
-fn Cluster.running(self, region: Region) -> edit Node { @node(region) else panic("it's down") }
-
 test "a record is passed on by a region that heard it, after its own has crashed" {
   var cluster = new_cluster(1)
-  cluster.network.split([[2]])
-  _ = cluster.running(0).open(Request { identity: Identity("ann"), article: Article("tides") })
+  cluster.split([[2]])
+  _ = cluster.open(0, Request { identity: Identity("ann"), article: Article("tides") })
   for _ in 0..2 { cluster.tick() }
   expect cluster.running(2).credits_left(Identity("ann")) == 2
 
   cluster.crash(0)
-  cluster.network.heal()
+  cluster.heal()
   for _ in 0..2 { cluster.tick() }
   expect cluster.running(2).credits_left(Identity("ann")) == 1
 }
@@ -44,15 +42,22 @@ type Witness {
 
 fn Witness.read(
   edit self,
-  edit node: Node,
+  edit cluster: Cluster,
   region: Region,
   visitor: Visitor,
   story: Story,
   is_gift: Bool,
 ) {
-  link = if is_gift { some(node.make_gift_link(story.article())) } else { none }
-  left_before = node.credits_left(visitor.identity())
-  verdict = node.open(Request { identity: visitor.identity(), article: story.article(), link })
+  link = if is_gift {
+    some(cluster.running(region).make_gift_link(story.article()))
+  } else {
+    none
+  }
+
+  request = Request { identity: visitor.identity(), article: story.article(), link }
+  left_before = cluster.running(region).credits_left(visitor.identity())
+  verdict = cluster.open(region, request) else panic("a region that's up always answers")
+  node = cluster.running(region)
   left_after = node.credits_left(visitor.identity())
 
   if is_gift {
@@ -86,22 +91,26 @@ fn take_a_step(
 ) {
   region = rng.below(3)
   match rng.below(40) {
-    0..=15 => if edit cluster.node(region) is some(node) {
+    0..=15 => if cluster.node(region) is not none {
       witness.read(
-        edit node,
+        edit cluster,
         region,
         pick(edit rng, visitors()),
         pick(edit rng, Story.all),
         rng.chance(0.1),
       )
     }
-    16 => if edit cluster.node(region) is some(node) {
+    16 => if cluster.node(region) is some(node) {
       (browser, account) = (pick(edit rng, Browser.all), pick(edit rng, Account.all))
-      node.sign_in(Visitor.anonymous(browser).identity(), Visitor.signed_in(account).identity())
       witness.saw(node.month, :signed_in(browser, account))
+      cluster.sign_in(
+        region,
+        Visitor.anonymous(browser).identity(),
+        Visitor.signed_in(account).identity(),
+      )
     }
-    17 | 18 => cluster.network.split([[region]])
-    19 | 20 => cluster.network.heal()
+    17 | 18 => cluster.split([[region]])
+    19 | 20 => cluster.heal()
     21 | 22 => _ = cluster.crash(region)
     23..=26 => _ = cluster.restart(region)
     27 => cluster.set_clock(region, january + rng.below(month_count))
@@ -111,7 +120,7 @@ fn take_a_step(
 
 fn run_with_faults(seed: u64, month_count: Int) -> (List<Node>, Witness) {
   var cluster = new_cluster(seed), witness = Witness {}, rng = random.stream(seed, 1)
-  cluster.network.faults = Faults { min_delay: 0, max_delay: 6, loss: 30, repeats: 30 }
+  cluster.set_faults(Faults { min_delay: 0, max_delay: 6, loss: 30, repeats: 30 })
   for _ in 0..120 {
     take_a_step(edit cluster, edit witness, edit rng, month_count)
   }
@@ -164,9 +173,9 @@ test "with clocks that are months apart, the regions that keep a month agree on 
 
 test "two regions still share January's records after the one that made them has dropped it" {
   var cluster = new_cluster(1)
-  cluster.network.split([[2]])
-  _ = cluster.running(0).open(Request { identity: Identity("ann"), article: Article("tides") })
-  _ = cluster.running(2).open(Request { identity: Identity("ann"), article: Article("vote") })
+  cluster.split([[2]])
+  _ = cluster.open(0, Request { identity: Identity("ann"), article: Article("tides") })
+  _ = cluster.open(2, Request { identity: Identity("ann"), article: Article("vote") })
   for _ in 0..2 { cluster.tick() }
   cluster.set_clock(0, january + 2)
 

@@ -51,17 +51,17 @@ fn Simulation.run(edit self, step: Step) -> Text {
     :set_clocks(month, regions) =>
       regions.map(region => @line(region, @set_clock(region, month))).join("")
     :network(faults) => {
-      @cluster.network.faults = faults
+      @cluster.set_faults(faults)
       @network_line(describe_faults(faults))
     }
     :split(sides) => {
-      @cluster.network.split(sides)
+      @cluster.split(sides)
       @network_line(
         "splits: {sides.map(side => side.map(region => @regions[region]).join(" ")).join(" | ")}"
       )
     }
     :heal => {
-      @cluster.network.heal()
+      @cluster.heal()
       @network_line("heals")
     }
     :wait(ticks) => {
@@ -82,8 +82,8 @@ fn Simulation.read(edit self, region: Region, read: Read) -> Text {
     action += " via {name}"
   }
 
-  edit node = @cluster.node(region) else return unanswered(action)
-  verdict = node.open(request)
+  verdict = @cluster.open(region, request) else return unanswered(action)
+  node = @cluster.running(region)
   if read.link_name is not none and verdict != :gifted { action += " (not a valid link)" }
   outcome = "{describe_verdict(verdict)}, {report.balance(node, read.identity)}"
   finding = @audit.see_decision(Decision {
@@ -108,8 +108,8 @@ fn Simulation.share(edit self, region: Region, link_name: Str, article: Article)
 fn Simulation.sign_in(edit self, region: Region, browser: Identity, account: Identity) -> Text {
   @visitors.extend([browser, account])
   action = "{browser} signs in as {account}"
-  edit node = @cluster.node(region) else return unanswered(action)
-  node.sign_in(browser, account)
+  @cluster.sign_in(region, browser, account)
+  node = @cluster.node(region) else return unanswered(action)
   @audit.see_sign_in(node.month, browser, account)
   "{action}: {report.balance(node, account)}"
 }
