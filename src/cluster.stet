@@ -3,18 +3,53 @@ import ./access { Verdict }
 import ./gossip { Message, Progress }
 import ./months { Month }
 import ./network { Envelope, Faults, Network, Region }
-import ./node { Disk, Node, Policy, Request }
+import ./node { Disk, Node, Policy, Request, past_months_kept }
 import ./readers { Identity }
+import ./records { Record }
 
 // `progress` has an entry for each region.
 type Running { node: Node, progress: List<Progress> }
 type Machine = up(Running) | down(Disk)
+
+spec fn Machine.month(self) -> Month {
+  match self {
+    :up(running) => running.node.month
+    :down(disk) => disk.month
+  }
+}
+
+spec fn Machine.keeps(self, month: Month) -> Bool { month >= @month() - past_months_kept }
+
+spec fn Machine.log(self, month: Month) -> [Record] {
+  match self {
+    :up(running) => running.node.log(month)
+    :down(disk) => if disk.logs.get(month) is some(log) { log } else { [] }
+  }
+}
+
+spec fn Machine.continues(self, before: Machine) -> Bool {
+  @month() >= before.month() and every month: Month {
+    if @keeps(month) { before.log(month).is_prefix_of(@log(month)) }
+  }
+}
 
 pub type Cluster {
   pub readonly network: Network<Message>,
   policy: Policy,
   machines: List<Machine>,
   clocks: List<Month>,  // A region's clock keeps going while its node is down.
+}
+  claim every machine in @machines {
+    if machine is :up(running) {
+      running.node.policy == @policy and running.progress.size == @machines.size
+    }
+  }
+  // Nothing that happens, even a crash, removes or moves a record of a month that's still kept.
+  claim every method { all_continue(@machines, old @machines) }
+
+spec fn all_continue(machines: [Machine], before: [Machine]) -> Bool {
+  machines.size == before.size
+    and every region, machine in machines { machine.continues(before[region]) }
 }
 
 fn start(take node: Node, region_count: Size) -> Machine {
@@ -125,21 +160,27 @@ fn Cluster.ask_everyone(edit self) {
 // Hands over the messages that have arrived, and returns whether any of them brought news.
 fn Cluster.deliver(edit self) -> Bool {
   var had_news = false
-  while @network.receive() is some(Envelope { from, to, message }) {
-    if edit @machines[to] is :up(running) {
-      match message {
-        :ask(ask) => for news in take gossip.answer(running.node, ask) {
-          @network.send(Envelope { from: to, to: from, message: :news(news) })
-        }
-        :news(news) => {
-          running.progress[from].receive(edit running.node, news)
-          had_news = true
-        }
-      }
-    } else {
-      @network.count_as_lost()
-    }
+  while @network.receive() is some(envelope) {
+    if @handle(envelope) { had_news = true }
   }
 
   had_news
+}
+
+// Returns whether a node took in news.
+fn Cluster.handle(edit self, envelope: Envelope<Message>) -> Bool {
+  Envelope { from, to, message } = envelope
+  if edit @machines[to] is :up(running) {
+    match message {
+      :ask(ask) => for news in take gossip.answer(running.node, ask) {
+        @network.send(Envelope { from: to, to: from, message: :news(news) })
+      }
+      :news(news) => running.progress[from].receive(edit running.node, news)
+    }
+
+    message is :news(_)
+  } else {
+    @network.count_as_lost()
+    false
+  }
 }

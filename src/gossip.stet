@@ -35,6 +35,8 @@ pub fn answer(node: Node, ask: Ask) -> List<News> {
 
 // News only starts at a position that this node asked for, so it never leaves a gap before `end`.
 pub fn Progress.receive(edit self, edit asker: Node, news: News) {
+  claim asker.continues(old asker)
+
   asker.merge(news.month, news.records)
   edit seen = @seen.get_or_insert(news.month, 0)
   seen = max(seen, news.end)

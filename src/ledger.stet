@@ -117,7 +117,7 @@ pub spec fn Ledger.agrees_on(self, who: Identity, other: Ledger) -> Bool {
 
 // Takes in records from elsewhere, which may be repeats and may come in any order.
 pub fn Ledger.merge(edit self, records: [Record]) {
-  claim @covers(old self)
+  claim @covers(old self) and (old @log).is_prefix_of(@log)
   claim every record in records { @knows(record) }
 
   // No record is made up.

@@ -8,7 +8,7 @@ import ./readers { Identity }
 import ./records { Grant, Record }
 
 // Last month is kept for the sake of regions whose clocks are behind.
-const past_months_kept = 1
+pub const past_months_kept = 1
 
 // The same in every region.
 pub data Policy { allowance: Size, gift_key: GiftKey }
@@ -24,6 +24,7 @@ pub type Node {
   claim @ledgers.has(@month)
   // Old months are dropped, and a late record doesn't bring one back.
   claim every month, _ in @ledgers { month >= @month - past_months_kept }
+  claim every method { @continues(old self) }
 
 pub fn Node.new(take policy: Policy, month: Month) -> Node {
   claim result.policy == policy and result.month == month
@@ -42,6 +43,13 @@ pub spec fn Node.log(self, month: Month) -> [Record] {
 }
 
 pub fn Node.oldest_month(self) -> Int { @month - past_months_kept }
+
+// Whether no month has come back, and each log that's still kept has only grown at its end.
+pub spec fn Node.continues(self, before: Node) -> Bool {
+  @policy == before.policy and @month >= before.month and every month: Month {
+    if month >= @oldest_month() { before.log(month).is_prefix_of(@log(month)) }
+  }
+}
 
 pub fn Node.credits_left(self, identity: Identity) -> Size {
   claim result == max(@policy.allowance - @ledgers[@month].charged(identity).size, 0)
@@ -116,7 +124,7 @@ pub fn Node.open(edit self, request: Request) -> Verdict {
     @current().credits_used(identity) <= before.credits_used(identity)
   }
 
-  claim @policy == old @policy and @changed_only(@month, old @ledgers)
+  claim @changed_only(@month, old @ledgers)
 
   is_gift = @policy.is_gift(request)
   edit ledger = @ledgers[@month]
@@ -132,7 +140,7 @@ pub fn Node.sign_in(edit self, browser: Identity, account: Identity) {
   spec before = old @ledgers[@month]
 
   claim @month == old @month and @current().covers(before)
-  claim @policy == old @policy and @changed_only(@month, old @ledgers)
+  claim @changed_only(@month, old @ledgers)
   claim @current().is_same_reader(browser, account)
 
   // Signing in charges for nothing that neither history had paid for.
@@ -158,7 +166,7 @@ pub fn Node.merge(edit self, month: Month, records: [Record]) {
 
   // Records from any other month leave this month exactly as it was.
   claim if month != @month { identical(@current(), old @ledgers[@month]) }
-  claim @policy == old @policy and @changed_only(month, old @ledgers)
+  claim @changed_only(month, old @ledgers)
 
   // No record is made up, even in a month that hasn't begun.
   claim every record in @log(month) { (old self).log(month).has(record) or records.has(record) }
@@ -173,7 +181,7 @@ pub fn Node.merge(edit self, month: Month, records: [Record]) {
 
 // A clock that goes back is ignored, since going back would take away this month's articles.
 pub fn Node.set_clock(edit self, month: Month) {
-  claim @policy == old @policy and @month == max(month, old @month)
+  claim @month == max(month, old @month)
 
   // A month starts with the records that were made in it, and nothing from before.
   claim match (old @ledgers).get(@month) {
