@@ -3,7 +3,7 @@
 // crash. A lost message is made up for by the next request, and a repeated one adds nothing.
 import ./months { Month }
 import ./node { Node }
-import ./records { Record }
+import ./records { Record, follows_from }
 
 // The asker keeps no month before `oldest_month`, and has seen this much of each log.
 pub data Ask { oldest_month: Int, seen: Map<Month, Size> }
@@ -15,17 +15,37 @@ pub type Message = ask(Ask) | news(News)
 
 // How far a node has read one other node's logs. It isn't saved, so after a crash the node asks for
 // everything again.
-pub type Progress { seen: Map<Month, Size> = Map() }
+pub type Progress { pub readonly seen: Map<Month, Size> = Map() }
 
 pub fn Progress.new() -> Progress { Progress {} }
 
 pub fn Progress.ask(edit self, asker: Node) -> Ask {
+  claim result.oldest_month == asker.oldest_month() and identical(result.seen, @seen)
+  claim every month: Month {
+    @seen.get(month) == if month >= asker.oldest_month() { (old @seen).get(month) } else { none }
+  }
+
   oldest_month = asker.oldest_month()
   @seen.retain((month, _) => month >= oldest_month)
   Ask { oldest_month, seen: @seen }
 }
 
 pub fn answer(node: Node, ask: Ask) -> List<News> {
+  // Each piece is the rest of its own month's log, from just where the asker had got to.
+  claim every news in result {
+    start = ask.seen.get(news.month) else 0
+    start < news.end
+      and news.end == node.log(news.month).size
+      and news.records == node.log(news.month)[start..]
+  }
+
+  // Nothing that the asker keeps and hasn't seen is held back.
+  claim every month: Month {
+    if month >= ask.oldest_month and (ask.seen.get(month) else 0) < node.log(month).size {
+      any news in result { news.month == month }
+    }
+  }
+
   node.ledgers.filter_map((month, ledger) => {
     start = ask.seen.get(month) else 0
     if month < ask.oldest_month or start >= ledger.log.size { return none }
@@ -35,7 +55,22 @@ pub fn answer(node: Node, ask: Ask) -> List<News> {
 
 // News only starts at a position that this node asked for, so it never leaves a gap before `end`.
 pub fn Progress.receive(edit self, edit asker: Node, news: News) {
-  claim asker.continues(old asker)
+  claim asker.continues(old asker) and asker.month == old asker.month
+  claim if news.month >= asker.oldest_month() {
+    every record in news.records { follows_from(asker.log(news.month), record) }
+  }
+
+  // Only the news is taken in, and only under its own month.
+  claim every month: Month {
+    every record in asker.log(month) {
+      (old asker).log(month).has(record) or (month == news.month and news.records.has(record))
+    }
+  }
+
+  claim @seen.get(news.month) == max((old @seen).get(news.month) else 0, news.end)
+  claim every month: Month {
+    month == news.month or @seen.get(month) == (old @seen).get(month)
+  }
 
   asker.merge(news.month, news.records)
   edit seen = @seen.get_or_insert(news.month, 0)

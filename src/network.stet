@@ -31,6 +31,11 @@ pub type Network<T> {
   rng: random.Rng,
 }
 
+// Whether the message is on its way.
+pub spec fn Network.carries(self, envelope: Envelope<T>) -> Bool {
+  any each in @in_flight.items() { identical(each.envelope, envelope) }
+}
+
 pub fn Network.new<T>(region_count: Size, seed: u64) -> Network<T> {
   Network { sides: List.filled(region_count, 0), rng: random.new(seed) }
 }
@@ -54,6 +59,11 @@ fn Network.connects(self, from: Region, to: Region) -> Bool { @sides[from] == @s
 fn Network.happens(edit self, chance: Percent) -> Bool { @rng.below(100) < chance }
 
 pub fn Network.send<T: Copy>(edit self, take envelope: Envelope<T>) {
+  // No message is made up or altered.
+  claim every each: Envelope<T> {
+    if @carries(each) { (old self).carries(each) or identical(each, envelope) }
+  }
+
   @traffic.sent += 1
   if not @connects(envelope.from, envelope.to) or @happens(@faults.loss) {
     @traffic.lost += 1
@@ -89,6 +99,11 @@ pub fn Network.skip_to_next_arrival(edit self) -> Bool {
 
 // Returns a message that has arrived by now. One that meets a split as it arrives is lost.
 pub fn Network.receive(edit self) -> Envelope<T>? {
+  claim if result is some(envelope) { (old self).carries(envelope) }
+  claim every each: Envelope<T> {
+    if @carries(each) { (old self).carries(each) }
+  }
+
   while @in_flight.peek() is some(next) and next.due <= @now {
     arrived = try @in_flight.pop(arrives_before)
     if @connects(arrived.envelope.from, arrived.envelope.to) { return take arrived.envelope }

@@ -37,3 +37,11 @@ pub spec fn was_granted(
         and was_granted(earlier, browser, article, payment))
   }
 }
+
+// Whether the log has the record, or others that say as much.
+pub spec fn follows_from(log: [Record], record: Record) -> Bool {
+  match record {
+    :grant(grant) => was_granted(log, grant.identity, grant.article, grant.payment)
+    :sign_in(browser, account) => are_joined(log, browser, account)
+  }
+}
