@@ -1,11 +1,13 @@
 // Several nodes on a simulated network, each of which can crash.
+part proofs/no_gaps
+
 import ./access { Verdict }
 import ./gossip { Message, Progress }
 import ./months { Month }
 import ./network { Envelope, Faults, Network, Region }
 import ./node { Disk, Node, Policy, Request, past_months_kept }
 import ./readers { Identity }
-import ./records { Record }
+import ./records { Record, follows_from }
 
 // `progress` has an entry for each region.
 type Running { node: Node, progress: List<Progress> }
@@ -44,6 +46,11 @@ pub type Cluster {
       running.node.policy == @policy and running.progress.size == @machines.size
     }
   }
+  // A node knows every record that it counts as seen, and no message on its way can change that.
+  claim has_no_gaps(@machines)
+  claim every envelope: Envelope<Message> {
+    if @network.carries(envelope) { is_truthful(envelope, @machines) }
+  }
   // Nothing that happens, even a crash, removes or moves a record of a month that's still kept.
   claim every method { all_continue(@machines, old @machines) }
 
@@ -74,17 +81,26 @@ pub fn Cluster.running(self, region: Region) -> read Node { @node(region) else p
 
 // Returns none while the region is down.
 pub fn Cluster.open(edit self, region: Region, request: Request) -> Verdict? {
-  if edit @machines[region] is :up(running) { running.node.open(request) } else { none }
+  verdict = if edit @machines[region] is :up(running) {
+    some(running.node.open(request))
+  } else {
+    none
+  }
+
+  proof growth_opens_no_gap(old @machines, @machines)
+  verdict
 }
 
 // Does nothing while the region is down.
 pub fn Cluster.sign_in(edit self, region: Region, browser: Identity, account: Identity) {
   if edit @machines[region] is :up(running) { running.node.sign_in(browser, account) }
+  proof growth_opens_no_gap(old @machines, @machines)
 }
 
 pub fn Cluster.set_clock(edit self, region: Region, month: Month) {
   @clocks[region] = month
   if edit @machines[region] is :up(running) { running.node.set_clock(month) }
+  proof growth_opens_no_gap(old @machines, @machines)
 }
 
 pub fn Cluster.set_faults(edit self, faults: Faults) { @network.faults = faults }
@@ -97,6 +113,7 @@ pub fn Cluster.heal(edit self) { @network.heal() }
 pub fn Cluster.crash(edit self, region: Region) -> ignorable Bool {
   disk = @node(region)?.disk() else return false
   @machines[region] = :down(disk)
+  proof growth_opens_no_gap(old @machines, @machines)
   true
 }
 
@@ -106,6 +123,7 @@ pub fn Cluster.restart(edit self, region: Region) -> ignorable Bool {
   var node = Node.restart(@policy, disk)
   node.set_clock(@clocks[region])
   @machines[region] = start(node, @machines.size)
+  proof growth_opens_no_gap(old @machines, @machines)
   true
 }
 
@@ -148,13 +166,18 @@ fn has_heard_from(node: Node, other: Node) -> Bool {
 
 fn Cluster.ask_everyone(edit self) {
   for from in 0..@machines.size {
-    if edit @machines[from] is :up(running) {
-      for to in 0..running.progress.size {
-        if to == from { continue }
-        @network.send(Envelope { from, to, message: :ask(running.progress[to].ask(running.node)) })
-      }
+    for to in 0..@machines.size {
+      if to != from { @ask(from, to) }
     }
   }
+}
+
+fn Cluster.ask(edit self, from: Region, to: Region) {
+  if edit @machines[from] is :up(running) {
+    @network.send(Envelope { from, to, message: :ask(running.progress[to].ask(running.node)) })
+  }
+
+  proof growth_opens_no_gap(old @machines, @machines)
 }
 
 // Hands over the messages that have arrived, and returns whether any of them brought news.
@@ -169,6 +192,8 @@ fn Cluster.deliver(edit self) -> Bool {
 
 // Returns whether a node took in news.
 fn Cluster.handle(edit self, envelope: Envelope<Message>) -> Bool {
+  proved require is_truthful(envelope, @machines)
+
   Envelope { from, to, message } = envelope
   if edit @machines[to] is :up(running) {
     match message {
@@ -178,6 +203,7 @@ fn Cluster.handle(edit self, envelope: Envelope<Message>) -> Bool {
       :news(news) => running.progress[from].receive(edit running.node, news)
     }
 
+    proof growth_opens_no_gap(old @machines, @machines)
     message is :news(_)
   } else {
     @network.count_as_lost()
