@@ -1,5 +1,5 @@
 // Several nodes on a simulated network, each of which can crash.
-part proofs/no_gaps
+part proofs/no_gaps, proofs/settling
 
 import ./access { Verdict }
 import ./gossip { Message, Progress }
@@ -136,43 +136,75 @@ pub fn Cluster.tick(edit self) {
 
 // Ends every fault, runs until no node has news for another, and returns the nodes.
 pub fn Cluster.settle(edit self) -> List<Node> {
+  claim result.size == @machines.size
+  claim every region, node in result {
+    @machines[region] is :up(running) and identical(node, running.node)
+  }
+
+  claim every a in 0..result.size, b in 0..result.size {
+    a == b or result[a].has_heard_from(result[b])
+  }
+
+  @end_faults()
+  while @swap_news() {}
+  List.filled_by(@machines.size, region => copy @running(region))
+}
+
+fn Cluster.end_faults(edit self) {
+  claim @is_healthy()
+
   @network.heal()
   @network.faults = Faults {}
   for region in 0..@machines.size { @restart(region) }
-
-  var had_news = true
-  while had_news {
-    had_news = false
-    @ask_everyone()
-    while @network.skip_to_next_arrival() {
-      if @deliver() { had_news = true }
-    }
-  }
-
-  nodes = List.filled_by(@machines.size, region => copy @running(region))
-  if not nodes.all(node => nodes.all(other => has_heard_from(node, other))) {
-    panic("the regions still disagree after settling")
-  }
-
-  nodes
 }
 
-fn has_heard_from(node: Node, other: Node) -> Bool {
-  other.ledgers.all((month, theirs) => {
-    month < node.oldest_month()
-      or theirs.log.all(record => node.ledgers.get(month) is some(ours) and ours.knows(record))
-  })
+// Has every node ask every other, waits for all the answers, and returns whether any had news.
+fn Cluster.swap_news(edit self) -> Bool {
+  proved require @is_healthy()
+
+  claim @is_healthy()
+  claim result or every reader in 0..@machines.size, peer in 0..@machines.size {
+    reader == peer or @machines[reader].has_caught_up(@machines[peer])
+  }
+
+  var had_news = false
+  @ask_everyone()
+  while @network.skip_to_next_arrival() {
+    invariant @is_healthy() and (had_news or @all_will_find_out())
+
+    if @deliver() { had_news = true }
+  }
+
+  had_news
 }
 
 fn Cluster.ask_everyone(edit self) {
+  claim if (old self).is_healthy() { @is_healthy() and @all_will_find_out() }
+
   for from in 0..@machines.size {
+    invariant if (old self).is_healthy() {
+      @is_healthy()
+        and every reader in 0..from, peer in 0..@machines.size { @will_find_out(reader, peer) }
+    }
+
+    spec before = self
     for to in 0..@machines.size {
+      invariant if before.is_healthy() {
+        @is_healthy()
+          and @forgets_no_ask(before)
+          and every peer in 0..to { @will_find_out(from, peer) }
+      }
+
       if to != from { @ask(from, to) }
     }
   }
 }
 
 fn Cluster.ask(edit self, from: Region, to: Region) {
+  claim if (old self).is_healthy() {
+    @is_healthy() and @will_find_out(from, to) and @forgets_no_ask(old self)
+  }
+
   if edit @machines[from] is :up(running) {
     @network.send(Envelope { from, to, message: :ask(running.progress[to].ask(running.node)) })
   }
@@ -182,6 +214,8 @@ fn Cluster.ask(edit self, from: Region, to: Region) {
 
 // Hands over the messages that have arrived, and returns whether any of them brought news.
 fn Cluster.deliver(edit self) -> Bool {
+  claim if (old self).is_healthy() { @is_healthy() and (result or @forgets_no_ask(old self)) }
+
   var had_news = false
   while @network.receive() is some(envelope) {
     if @handle(envelope) { had_news = true }
@@ -193,6 +227,13 @@ fn Cluster.deliver(edit self) -> Bool {
 // Returns whether a node took in news.
 fn Cluster.handle(edit self, envelope: Envelope<Message>) -> Bool {
   proved require is_truthful(envelope, @machines)
+
+  claim if (old self).is_healthy() {
+    @is_healthy() and match envelope.message {
+      :ask(_) => @will_find_out(envelope.from, envelope.to) and @forgets_no_ask(old self)
+      :news(_) => result
+    }
+  }
 
   Envelope { from, to, message } = envelope
   if edit @machines[to] is :up(running) {

@@ -36,6 +36,11 @@ pub spec fn Network.carries(self, envelope: Envelope<T>) -> Bool {
   any each in @in_flight.items() { identical(each.envelope, envelope) }
 }
 
+// Whether every message gets through.
+pub spec fn Network.is_reliable(self) -> Bool {
+  @faults.loss == 0 and every side in @sides { side == 0 }
+}
+
 pub fn Network.new<T>(region_count: Size, seed: u64) -> Network<T> {
   Network { sides: List.filled(region_count, 0), rng: random.new(seed) }
 }
@@ -63,6 +68,12 @@ pub fn Network.send<T: Copy>(edit self, take envelope: Envelope<T>) {
   claim every each: Envelope<T> {
     if @carries(each) { (old self).carries(each) or identical(each, envelope) }
   }
+
+  claim every each: Envelope<T> {
+    if (old self).carries(each) { @carries(each) }
+  }
+
+  claim if (old self).is_reliable() { @is_reliable() and @carries(envelope) }
 
   @traffic.sent += 1
   if not @connects(envelope.from, envelope.to) or @happens(@faults.loss) {
@@ -102,6 +113,12 @@ pub fn Network.receive(edit self) -> Envelope<T>? {
   claim if result is some(envelope) { (old self).carries(envelope) }
   claim every each: Envelope<T> {
     if @carries(each) { (old self).carries(each) }
+  }
+
+  claim if (old self).is_reliable() {
+    @is_reliable() and every each: Envelope<T> {
+      if (old self).carries(each) { @carries(each) or identical(result, some(each)) }
+    }
   }
 
   while @in_flight.peek() is some(next) and next.due <= @now {

@@ -5,7 +5,7 @@ import ./history { Article }
 import ./ledger { Ledger }
 import ./months { Month }
 import ./readers { Identity }
-import ./records { Grant, Record }
+import ./records { Grant, Record, follows_from }
 
 // Last month is kept for the sake of regions whose clocks are behind.
 pub const past_months_kept = 1
@@ -48,6 +48,15 @@ pub fn Node.oldest_month(self) -> Int { @month - past_months_kept }
 pub spec fn Node.continues(self, before: Node) -> Bool {
   @policy == before.policy and @month >= before.month and every month: Month {
     if month >= @oldest_month() { before.log(month).is_prefix_of(@log(month)) }
+  }
+}
+
+// Whether this node knows all that the other does, of each month that both keep.
+pub spec fn Node.has_heard_from(self, other: Node) -> Bool {
+  every month: Month {
+    if month >= @oldest_month() {
+      every record in other.log(month) { follows_from(@log(month), record) }
+    }
   }
 }
 
