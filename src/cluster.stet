@@ -7,7 +7,7 @@ import ./months { Month }
 import ./network { Envelope, Faults, Network, Region }
 import ./node { Disk, Node, Policy, Request, past_months_kept }
 import ./readers { Identity }
-import ./records { Record, follows_from }
+import ./records { Record, a_longer_log_implies_more, follows_from }
 
 // `progress` has an entry for each region.
 type Running { node: Node, progress: List<Progress> }
@@ -81,6 +81,10 @@ pub fn Cluster.running(self, region: Region) -> read Node { @node(region) else p
 
 // Returns none while the region is down.
 pub fn Cluster.open(edit self, region: Region, request: Request) -> Verdict? {
+  // A region that's up always answers, and never needs the network.
+  claim (result is not none) == (old @machines[region] is :up(_))
+  claim identical(@network, old @network)
+
   verdict = if edit @machines[region] is :up(running) {
     some(running.node.open(request))
   } else {

@@ -1,11 +1,13 @@
 // The rules that one region's paywall follows. A node never waits for another.
+part proofs/answers
+
 import ./access { Verdict }
 import ./gift_links { GiftKey, GiftLink }
 import ./history { Article }
-import ./ledger { Ledger }
+import ./ledger { Ledger, ledgers_agree }
 import ./months { Month }
 import ./readers { Identity }
-import ./records { Grant, Record, follows_from }
+import ./records { Grant, Record, a_longer_log_implies_more, follows_from }
 
 // Last month is kept for the sake of regions whose clocks are behind.
 pub const past_months_kept = 1

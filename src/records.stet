@@ -45,3 +45,23 @@ pub spec fn follows_from(log: [Record], record: Record) -> Bool {
     :sign_in(browser, account) => are_joined(log, browser, account)
   }
 }
+
+pub proof fn a_longer_log_implies_more(log: [Record], longer: [Record]) {
+  require log.is_prefix_of(longer)
+
+  claim every a: Identity, b: Identity {
+    if are_joined(log, a, b) { are_joined(longer, a, b) }
+  }
+
+  claim every identity: Identity, article: Article, payment: Payment {
+    if was_granted(log, identity, article, payment) {
+      was_granted(longer, identity, article, payment)
+    }
+  }
+
+  claim every record: Record {
+    if follows_from(log, record) { follows_from(longer, record) }
+  }
+
+  if longer.size > log.size { a_longer_log_implies_more(log, longer[..longer.size - 1]) }
+}

@@ -123,13 +123,3 @@ proof fn growth_opens_no_gap(before: [Machine], after: [Machine]) {
     what_was_seen_stays_seen(before[reader], before[peer], after[reader], after[peer], seen)
   }
 }
-
-proof fn a_longer_log_implies_more(log: [Record], longer: [Record]) {
-  require log.is_prefix_of(longer)
-
-  claim every record: Record {
-    if follows_from(log, record) { follows_from(longer, record) }
-  }
-
-  if longer.size > log.size { a_longer_log_implies_more(log, longer[..longer.size - 1]) }
-}

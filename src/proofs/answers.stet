@@ -1,0 +1,34 @@
+// What the claims about logs mean for the answers that a reader gets.
+part of node
+
+// Every method of a node leaves it continuing what it was, so this covers any that's added later.
+pub proof fn nothing_is_taken_back(before: Node, after: Node) {
+  require after.continues(before), after.month == before.month
+
+  claim after.current().covers(before.current())
+
+  a_longer_log_implies_more(before.log(before.month), after.log(before.month))
+}
+
+// This holds of each month that both keep, however far apart their clocks are.
+pub proof fn nodes_agree_on_a_month(east: Node, west: Node, month: Month, identity: Identity) {
+  require east.has_heard_from(west), west.has_heard_from(east)
+  require east.ledgers.has(month), west.ledgers.has(month)
+
+  claim east.ledgers[month].agrees_on(identity, west.ledgers[month])
+  claim east.ledgers[month].credits_used(identity) == west.ledgers[month].credits_used(identity)
+
+  ledgers_agree(east.ledgers[month], west.ledgers[month], identity)
+}
+
+// A claim can't call `open`, which edits, so this function makes the calls. It's never run.
+pub fn nodes_give_the_same_answer(take east: Node, take west: Node, request: Request) -> Bool {
+  proved require east.has_heard_from(west) and west.has_heard_from(east)
+  proved require east.policy == west.policy and east.month == west.month
+
+  claim result
+
+  proof nodes_agree_on_a_month(east, west, east.month, request.identity)
+  east.credits_left(request.identity) == west.credits_left(request.identity)
+    and east.open(request) == west.open(request)
+}
