@@ -34,6 +34,22 @@ test "a region that's down at the turn of the month restarts in the new one" {
   expect cluster.running(0).month == january + 1
 }
 
+test "news that answers an ask from before a crash leaves no gap" {
+  var cluster = new_cluster(1)
+  cluster.split([[2]])
+  _ = cluster.open(0, Request { identity: Identity("ann"), article: Article("tides") })
+  for _ in 0..2 { cluster.tick() }
+  _ = cluster.open(0, Request { identity: Identity("ann"), article: Article("vote") })
+  cluster.tick()  // The second record is now on its way, without the first.
+
+  crashed = each(0, 1)
+  cluster.crash(crashed)
+  cluster.restart(crashed)
+  expect cluster.running(1).credits_left(Identity("ann")) == 1
+  cluster.tick()
+  expect cluster.running(1).current().log == cluster.running(0).current().log
+}
+
 // What really happened in each month, and what each region has let each visitor read.
 type Witness {
   records: Map<Month, List<SampleRecord>> = Map(),

@@ -21,3 +21,17 @@ test "a link opens its own article, under the paper's own key" {
   expect not sign("a forger's best guess", Article("tides"))
     .opens("the newspaper's key", Article("tides"))
 }
+
+test "a link opens no article whose name is nearly its own" (name: Text) {
+  link = sign("the newspaper's key", Article("{name}a"))
+  expect link.opens("the newspaper's key", Article("{name}a"))
+  for ending in ["", "A", "a ", "aa"] {
+    expect not link.opens("the newspaper's key", Article("{name}{ending}"))
+  }
+}
+
+test "a link with any byte changed opens nothing" {
+  var link = sign("the newspaper's key", Article("tides"))
+  link.signature[each(0..32)] ^= 1
+  expect not link.opens("the newspaper's key", Article("tides"))
+}

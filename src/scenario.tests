@@ -46,6 +46,8 @@ test "a mistake is reported with its line" {
     == "2: a browser's name begins with anon-, and an account's doesn't"
   expect problem("heal\nallowance 2") == "3: allowance has to come before the first step"
   expect problem("split east west") == "2: a split needs two sides"
+  expect problem("seed x") == "2: x isn't a seed"
+  expect problem("split east |") == "2: expected: split REGION... [| REGION...]..."
   expect problem("split east | east") == "2: east is listed twice"
   expect problem("network delay 5..2") == "2: 5..2 isn't a range from low to high"
   expect problem("network loss 101%") == "2: 101% isn't a chance from 0% to 100%"

@@ -27,5 +27,12 @@ done
 expect_exit 2 "$PROGRAM" play missing
 expect_text err 'no such file or folder'
 
+if [ -w /dev/full ]; then
+  for command in 'random' 'random --print-scenario'; do
+    expect_exit 3 sh -c "\"\$PROGRAM\" $command > /dev/full"
+    expect_text err 'the output is incomplete'
+  done
+fi
+
 expect_exit 0 "$PROGRAM" --help
 expect_text out usage
