@@ -186,6 +186,7 @@ fn Cluster.ask_everyone(edit self) {
   claim if (old self).is_healthy() { @is_healthy() and @all_will_find_out() }
 
   for from in 0..@machines.size {
+    // Each region before this one has asked all the others.
     invariant if (old self).is_healthy() {
       @is_healthy()
         and every reader in 0..from, peer in 0..@machines.size { @will_find_out(reader, peer) }

@@ -54,6 +54,7 @@ pub fn answer(node: Node, ask: Ask) -> List<News> {
 }
 
 // News only starts at a position that this node asked for, so it never leaves a gap before `end`.
+// Cluster claims that, and proofs/no_gaps.stet shows why.
 pub fn Progress.receive(edit self, edit asker: Node, news: News) {
   claim asker.continues(old asker) and asker.month == old asker.month
   claim if news.month >= asker.oldest_month() {
