@@ -25,8 +25,14 @@ pub type Audit {
   pub readonly extras: List<Decision> = [],
   pub readonly needless_refusals: Int = 0,
 }
+  claim every method { @allowance == old @allowance }
 
-pub fn Audit.new(allowance: Size) -> Audit { Audit { allowance } }
+pub fn Audit.new(allowance: Size) -> Audit {
+  claim result.allowance == allowance and result.ledgers.is_empty()
+  claim result.extras.is_empty() and result.needless_refusals == 0
+
+  Audit { allowance }
+}
 
 spec fn Audit.log(self, month: Month) -> [Record] {
   if @ledgers.get(month) is some(ledger) { ledger.log } else { [] }

@@ -44,7 +44,11 @@ pub spec fn Node.log(self, month: Month) -> [Record] {
   if @ledgers.get(month) is some(ledger) { ledger.log } else { [] }
 }
 
-pub fn Node.oldest_month(self) -> Int { @month - past_months_kept }
+pub fn Node.oldest_month(self) -> Int {
+  claim result == @month - 1  // The other claims share the code's constant, and this one doesn't.
+
+  @month - past_months_kept
+}
 
 // Whether no month has come back, and each log that's still kept has only grown at its end.
 pub spec fn Node.continues(self, before: Node) -> Bool {
