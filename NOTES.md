@@ -39,5 +39,8 @@
 - A region keeps last month's records, for regions whose clocks are behind. It drops older ones,
   whether or not they have been passed on.
 - A region that's down answers nobody, and a read or a sign-in that's sent to it leaves no record.
+- A region that restarts goes by what its clock says then, whatever it said while it was down.
+- The last tables lack any record that was dropped before it was passed on. The count of extras
+  still goes by every record that was ever made.
 - An extra article counts as "during splits" if the network was split as it was opened. It stays
   counted even if a gift later returns its credit.

@@ -68,24 +68,41 @@ of times. Nodes fetch the parts of each other's logs that they haven't seen (src
 [NOTES.md](NOTES.md) has the rules, and the choices made where the spec is silent.
 
 ## What's proved, and what's tested
-These are proved of a node, for any records in any order:
+Proved of a node, for any records in any order:
 - The credits that a reader has used are the different articles that they were granted that month,
   under any joined browser or account, apart from those that they were given. So an article uses at
   most one credit, and a gifted one uses none.
 - A request is refused exactly when the article is new to the reader, there's no valid gift link,
-  and the node knows of no credit left.
+  and the node knows of no credit left. It never costs a credit that the reader doesn't have there.
+- A request joins nobody, and gives no article or gift to any other reader. A sign-in pools just
+  what its two readers had, and leaves everyone else as they were. A merge makes up no record.
 - No request, sign-in or merge takes away an article of the current month. A node that restarts from
-  its logs has the same month, and the same readable and charged articles in it.
+  its logs has the same month, and the same articles, charges, gifts and joined names in it.
 - Requests, sign-ins and merged records change only their own month, and a new month starts with
-  only its own records. Months before last month are dropped.
-- Two ledgers that have each taken in the other's log agree on what every reader can read, and on
-  how many credits they've used.
+  only its own records. Last month is kept, and the months before it are dropped.
 
-These are only tested:
-- That the messages get every record to every region, under the right month. Generated runs with all
-  the faults are compared with a slow model of the spec. Every run of the command also checks that
-  the regions have caught up with each other at the end.
+Proved of the regions together, through any delays, repeats, losses, splits and crashes:
+- A region that's up answers a request without using the network.
+- No region goes back a month, or loses a record of a month that it still keeps.
+- News never leaves a gap. For each month that both keep, a region knows every record of another's
+  log up to the place that it has noted, even if either crashed while the news was on its way.
+- Once they have settled, each region knows all that the others do of the months that it keeps.
+  Two that are in the same month give a reader the same balance, and the same answer to a request.
+
+Proved of the count of extras, for the decisions and sign-ins that it's told of:
+- An article is counted exactly when it was opened, wasn't a gift, and by all the records so far was
+  new to a reader with no credit left. No read takes a reader beyond the allowance uncounted.
+- A refusal is put down to lack of news exactly when those records would have let the reader in.
+
+The proofs stop there. They're about calls that return, so these are only tested:
+- That settling comes to an end, and that no scenario makes the program panic.
+- That each step reaches the right node and the count of extras, that a node is handed just the
+  news that it was sent, and all that's printed. Drawn scenarios with every kind of step, and clocks
+  up to four months apart, are compared line by line with a slow model (src/world.tests). Where
+  delays and losses are random, the model is told which records got through, and works out the rest.
+- The padding, the time taken to settle and the count of messages, on the two sample scenarios.
 - That a gift link is valid for just its own article.
-- The count of extra articles, the simulated network, the reading of scenarios and the output.
+- The network's timing and rates of faults, the reading of scenarios and the exit codes.
 
-The disk is simulated too. A crash comes between steps, and never tears or loses a write.
+The disk is simulated too. A crash comes between steps, and never tears or loses a write. The proofs
+about crashes rely on that.
