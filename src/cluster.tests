@@ -1,4 +1,5 @@
 import random
+import sim
 import ./history { Article }
 import ./ledger { Ledger }
 import ./model
@@ -196,4 +197,25 @@ test "two regions still share January's records after the one that made them has
   cluster.set_clock(0, january + 2)
 
   expect cluster.settle().map(node => node.credits_left(Identity("ann"))) == [2, 0, 0]
+}
+
+fn read_as_new_reader(edit cluster: Cluster, region: Region, number: Int) {
+  _ = cluster.open(region, Request { identity: Identity("r{number}"), article: Article("tides") })
+}
+
+fn bytes_to_spread_a_backlog(delay: u32) -> Int {
+  var cluster = new_cluster(1)
+  cluster.set_faults(Faults { min_delay: delay, max_delay: delay })
+  for number in 0..500 { read_as_new_reader(edit cluster, 0, number) }
+
+  bytes = sim.bytes_allocated(() => {
+    for _ in 0..200 { cluster.tick() }
+  })
+
+  expect cluster.running(2).credits_left(Identity("r499")) == 1
+  bytes
+}
+
+test "a backlog takes little more memory to spread on a slow network than on a quick one" {
+  expect bytes_to_spread_a_backlog(delay: 50) < 2 * bytes_to_spread_a_backlog(delay: 1)
 }
