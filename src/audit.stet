@@ -35,7 +35,7 @@ pub fn Audit.new(allowance: Size) -> Audit {
 }
 
 spec fn Audit.log(self, month: Month) -> [Record] {
-  if @ledgers.get(month) is some(ledger) { ledger.log } else { [] }
+  if @ledgers.get(month) is some(ledger) { ledger.log() } else { [] }
 }
 
 spec fn Audit.credits_used(self, month: Month, identity: Identity) -> Int {
@@ -46,7 +46,7 @@ spec fn Audit.credits_used(self, month: Month, identity: Identity) -> Int {
 spec fn Audit.has_learned_only(self, month: Month, record: Record, before: Audit) -> Bool {
   @ledgers.get(month) is some(ledger)
     and ledger.knows(record)
-    and (ledger.log == before.log(month) or ledger.log == before.log(month) + [record])
+    and (ledger.log() == before.log(month) or ledger.log() == before.log(month) + [record])
     and (every other: Month { other == month or @log(other) == before.log(other) })
 }
 

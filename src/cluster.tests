@@ -48,7 +48,7 @@ test "news that answers an ask from before a crash leaves no gap" {
   cluster.restart(crashed)
   expect cluster.running(1).credits_left(Identity("ann")) == 1
   cluster.tick()
-  expect cluster.running(1).current().log == cluster.running(0).current().log
+  expect cluster.running(1).current().journal == cluster.running(0).current().journal
 }
 
 // What really happened in each month, and what each region has let each visitor read.
@@ -174,7 +174,8 @@ test "with clocks that are months apart, the regions that keep a month agree on 
   for month, records in witness.records {
     keepers = nodes.filter(node => month >= node.month - 1)
     ledgers = keepers.map(node => copy (node.ledgers.get(month) else Ledger()))
-    surviving = records.filter(sample => ledgers.any(ledger => ledger.log.has(sample.record())))
+    surviving =
+      records.filter(sample => ledgers.any(ledger => ledger.journal.since(0).has(sample.record())))
     for ledger in ledgers { expect_to_match(ledger, surviving) }
 
     if keepers.size == nodes.size {

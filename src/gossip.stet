@@ -1,6 +1,7 @@
 // How records spread. Each node keeps asking every other for the part of its logs that it hasn't
 // seen. A log also has what its node learned from others, so records outlive their first region's
 // crash. A lost message is made up for by the next request, and a repeated one adds nothing.
+import ./journal { Journal }
 import ./months { Month }
 import ./node { Node }
 import ./records { Record, follows_from }
@@ -8,8 +9,8 @@ import ./records { Record, follows_from }
 // The asker keeps no month before `oldest_month`, and has seen this much of each log.
 pub data Ask { oldest_month: Int, seen: Map<Month, Size> }
 
-// The records of one log, from where the asker had got to, up to position `end`.
-pub data News { month: Month, records: List<Record>, end: Size }
+// The records of one log from `start`, where the asker had got to. Those before it are never read.
+pub data News { month: Month, journal: Journal, start: Size }
 
 pub type Message = ask(Ask) | news(News)
 
@@ -33,10 +34,9 @@ pub fn Progress.ask(edit self, asker: Node) -> Ask {
 pub fn answer(node: Node, ask: Ask) -> List<News> {
   // Each piece is the rest of its own month's log, from just where the asker had got to.
   claim every news in result {
-    start = ask.seen.get(news.month) else 0
-    start < news.end
-      and news.end == node.log(news.month).size
-      and news.records == node.log(news.month)[start..]
+    news.start == (ask.seen.get(news.month) else 0)
+      and news.start < news.journal.size
+      and news.journal.records() == node.log(news.month)
   }
 
   // Nothing that the asker keeps and hasn't seen is held back.
@@ -48,32 +48,38 @@ pub fn answer(node: Node, ask: Ask) -> List<News> {
 
   node.ledgers.filter_map((month, ledger) => {
     start = ask.seen.get(month) else 0
-    if month < ask.oldest_month or start >= ledger.log.size { return none }
-    News { month, records: copy ledger.log[start..], end: ledger.log.size }
+    if month < ask.oldest_month or start >= ledger.journal.size { return none }
+    News { month, journal: ledger.journal, start }
   })
 }
 
-// News only starts at a position that this node asked for, so it never leaves a gap before `end`.
+// News only starts at a position that this node asked for, so it never leaves a gap.
 // Cluster claims that, and proofs/no_gaps.stet shows why.
 pub fn Progress.receive(edit self, edit asker: Node, news: News) {
+  spec unseen = news.journal.records_since(max((old @seen).get(news.month) else 0, news.start))
+
   claim asker.continues(old asker) and asker.month == old asker.month
   claim if news.month >= asker.oldest_month() {
-    every record in news.records { follows_from(asker.log(news.month), record) }
+    every record in unseen { follows_from(asker.log(news.month), record) }
   }
 
   // Only the news is taken in, and only under its own month.
   claim every month: Month {
     every record in asker.log(month) {
-      (old asker).log(month).has(record) or (month == news.month and news.records.has(record))
+      (old asker).log(month).has(record) or (month == news.month and unseen.has(record))
     }
   }
 
-  claim @seen.get(news.month) == max((old @seen).get(news.month) else 0, news.end)
+  claim @seen.get(news.month) == max((old @seen).get(news.month) else 0, news.journal.size)
   claim every month: Month {
     month == news.month or @seen.get(month) == (old @seen).get(month)
   }
 
-  asker.merge(news.month, news.records)
+  // On a slow network the same news comes many times, so only what can be of use is read.
   edit seen = @seen.get_or_insert(news.month, 0)
-  seen = max(seen, news.end)
+  if news.month >= asker.oldest_month() {
+    asker.merge(news.month, news.journal.since(max(seen, news.start)))
+  }
+
+  seen = max(seen, news.journal.size)
 }

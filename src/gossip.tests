@@ -20,7 +20,7 @@ test "a node is sent only what it hasn't seen" {
   expect answer(east, progress.ask(west)).is_empty()
 
   read_as_ann(edit east, "vote")
-  expect answer(east, progress.ask(west)).map(news => news.records.size) == [1]
+  expect answer(east, progress.ask(west)).map(news => news.journal.since(news.start).size) == [1]
 }
 
 test "news that's overtaken or repeated neither charges again nor loses the place" {

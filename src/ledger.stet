@@ -2,35 +2,42 @@
 part proofs/agreement
 
 import ./history { Article, History }
+import ./journal { Journal }
 import ./readers { Identity, Readers }
 import ./records { Grant, Record, are_joined, was_granted }
 
 pub type Ledger {
-  pub readonly log: List<Record>,
+  pub readonly journal: Journal,
   readers: Readers,
   histories: Map<Identity, History>,  // Each is kept under its reader's leader.
 }
   // The index says exactly what the log does.
-  claim every a: Identity, b: Identity { @is_same_reader(a, b) == are_joined(@log, a, b) }
+  claim every a: Identity, b: Identity { @is_same_reader(a, b) == are_joined(@log(), a, b) }
   claim every identity: Identity, article: Article {
-    @can_read(identity, article) == was_granted(@log, identity, article, :credit)
+    @can_read(identity, article) == was_granted(@log(), identity, article, :credit)
   }
   claim every identity: Identity, article: Article {
-    @is_gifted(identity, article) == was_granted(@log, identity, article, :gift)
+    @is_gifted(identity, article) == was_granted(@log(), identity, article, :gift)
   }
+
+pub spec fn Ledger.log(self) -> [Record] { @journal.records() }
 
 pub fn Ledger.new() -> Ledger {
-  claim result.log.is_empty()
+  claim result.log().is_empty()
 
-  Ledger { log: [], readers: Readers(), histories: Map() }
+  Ledger { journal: Journal(), readers: Readers(), histories: Map() }
 }
 
 // Rebuilds the index from a log, as after a crash. Every record keeps its position.
 pub fn Ledger.replay(log: [Record]) -> Ledger {
-  claim result.log == log
+  claim result.log() == log
 
   var ledger = Ledger()
-  for record in log { ledger.append(record) }
+  for at, record in log {
+    invariant ledger.journal.size == at
+
+    ledger.append(record)
+  }
 
   ledger
 }
@@ -117,11 +124,11 @@ pub spec fn Ledger.agrees_on(self, who: Identity, other: Ledger) -> Bool {
 
 // Takes in records from elsewhere, which may be repeats and may come in any order.
 pub fn Ledger.merge(edit self, records: [Record]) {
-  claim @covers(old self) and (old @log).is_prefix_of(@log)
+  claim @covers(old self) and (old self).log().is_prefix_of(@log())
   claim every record in records { @knows(record) }
 
   // No record is made up.
-  claim every record in @log { (old @log).has(record) or records.has(record) }
+  claim every record in @log() { (old self).log().has(record) or records.has(record) }
 
   for record in records { @add(record) }
 }
@@ -131,7 +138,7 @@ pub fn Ledger.add(edit self, record: Record) {
   claim if (old self).knows(record) {
     identical(self, old self)
   } else {
-    @log == old @log + [record]
+    @log() == (old self).log() + [record]
   }
 
   claim @knows(record)
@@ -141,7 +148,7 @@ pub fn Ledger.add(edit self, record: Record) {
 }
 
 fn Ledger.append(edit self, record: Record) {
-  claim @log == old @log + [record]
+  claim @log() == (old self).log() + [record]
   claim @knows(record)
 
   match record {
@@ -151,16 +158,16 @@ fn Ledger.append(edit self, record: Record) {
 }
 
 fn Ledger.add_grant(edit self, grant: Grant) {
-  claim @log == old @log + [Record.grant(grant)]
+  claim @log() == (old self).log() + [Record.grant(grant)]
   claim @knows(:grant(grant))
 
   edit history = @histories.get_or_insert(@readers.leader(grant.identity), History())
   history.add(grant.article, grant.payment)
-  @log.push(:grant(grant))
+  @journal.push(:grant(grant))
 }
 
 fn Ledger.add_sign_in(edit self, browser: Identity, account: Identity) {
-  claim @log == old @log + [Record.sign_in(browser, account)]
+  claim @log() == (old self).log() + [Record.sign_in(browser, account)]
   claim @is_same_reader(browser, account)
 
   if not @is_same_reader(browser, account) {
@@ -169,5 +176,5 @@ fn Ledger.add_sign_in(edit self, browser: Identity, account: Identity) {
     @histories.get_or_insert(join.kept, History()).absorb(absorbed)
   }
 
-  @log.push(:sign_in(browser, account))
+  @journal.push(:sign_in(browser, account))
 }

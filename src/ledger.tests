@@ -27,7 +27,7 @@ test "a ledger matches the model, in any order and with repeats" (
   var arrivals = records + records, rng = random.new(seed)
   rng.shuffle(edit arrivals)
   ledger = ledger_of(arrivals)
-  expect ledger.log.size <= records.size
+  expect ledger.journal.size <= records.size
 
   for visitor in visitors() {
     expect ledger.credits_used(visitor.identity()) == model.credits_used(records, visitor)
@@ -43,8 +43,8 @@ test "ledgers that swap logs both know all that either did" (
   in_west: List<SampleRecord>,
 ) {
   var east = ledger_of(in_east), west = ledger_of(in_west)
-  east.merge(west.log)
-  west.merge(east.log)
+  east.merge(west.journal.since(0))
+  west.merge(east.journal.since(0))
 
   for visitor in visitors() {
     expected = model.credits_used(in_east + in_west, visitor)

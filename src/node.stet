@@ -30,7 +30,7 @@ pub type Node {
 
 pub fn Node.new(take policy: Policy, month: Month) -> Node {
   claim result.policy == policy and result.month == month
-  claim every _, ledger in result.ledgers { ledger.log.is_empty() }
+  claim every _, ledger in result.ledgers { ledger.log().is_empty() }
 
   var ledgers = Map<Month, Ledger>()
   ledgers[month] = Ledger()
@@ -41,7 +41,7 @@ pub fn Node.current(self) -> read Ledger { @ledgers[@month] }
 
 // A month that has no ledger has an empty log.
 pub spec fn Node.log(self, month: Month) -> [Record] {
-  if @ledgers.get(month) is some(ledger) { ledger.log } else { [] }
+  if @ledgers.get(month) is some(ledger) { ledger.log() } else { [] }
 }
 
 pub fn Node.oldest_month(self) -> Int {
@@ -201,7 +201,7 @@ pub fn Node.set_clock(edit self, month: Month) {
   // A month starts with the records that were made in it, and nothing from before.
   claim match (old @ledgers).get(@month) {
     some(waiting) => identical(@current(), waiting)
-    none => @current().log.is_empty()
+    none => @current().log().is_empty()
   }
 
   // Last month is kept as it was, and so is every month to come.
@@ -225,17 +225,17 @@ pub type Disk { pub readonly month: Month, pub readonly logs: Map<Month, List<Re
 pub fn Node.disk(self) -> Disk {
   claim result.month == @month
   claim every month: Month { result.logs.has(month) == @ledgers.has(month) }
-  claim every month, log in result.logs { log == @ledgers[month].log }
+  claim every month, log in result.logs { log == @ledgers[month].log() }
 
   var logs = Map<Month, List<Record>>()
-  for month, ledger in @ledgers { logs[month] = ledger.log }
+  for month, ledger in @ledgers { logs[month] = ledger.journal.since(0) }
   Disk { month: @month, logs }
 }
 
 pub fn Node.restart(take policy: Policy, disk: Disk) -> Node {
   claim result.policy == policy and result.month == disk.month
   claim every month: Month { result.ledgers.has(month) == disk.logs.has(month) }
-  claim every month, ledger in result.ledgers { ledger.log == disk.logs[month] }
+  claim every month, ledger in result.ledgers { ledger.log() == disk.logs[month] }
 
   var ledgers = Map<Month, Ledger>()
   for month, log in disk.logs { ledgers[month] = Ledger.replay(log) }

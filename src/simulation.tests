@@ -108,7 +108,8 @@ fn Simulation.tell_what_arrived(self, edit world: World, start: Month) {
   for place in Place.all {
     node = @cluster.node(Int(place)) else continue
     world.hear(place, (month, sample) => {
-      node.ledgers.get(start + month) is some(ledger) and ledger.log.has(sample.record())
+      node.ledgers.get(start + month) is some(ledger)
+        and ledger.journal.since(0).has(sample.record())
     })
   }
 }

@@ -2,8 +2,8 @@
 part of ledger
 
 pub proof fn ledgers_agree(east: Ledger, west: Ledger, identity: Identity) {
-  require every record in east.log { west.knows(record) }
-  require every record in west.log { east.knows(record) }
+  require every record in east.log() { west.knows(record) }
+  require every record in west.log() { east.knows(record) }
 
   claim every article: Article {
     east.can_read(identity, article) == west.can_read(identity, article)
@@ -19,11 +19,11 @@ pub proof fn ledgers_agree(east: Ledger, west: Ledger, identity: Identity) {
 
 // A ledger holds nothing beyond what its log implies.
 pub proof fn knowing_the_log_is_enough(ledger: Ledger, other: Ledger) {
-  require every record in other.log { ledger.knows(record) }
+  require every record in other.log() { ledger.knows(record) }
 
   claim ledger.covers(other)
 
-  knows_what_follows(ledger, other.log)
+  knows_what_follows(ledger, other.log())
 }
 
 proof fn knows_what_follows(ledger: Ledger, log: [Record]) {

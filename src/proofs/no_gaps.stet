@@ -3,16 +3,15 @@
 // knows every record before it. Logs only grow, so that stays true through delays and crashes.
 part of cluster
 
-// Whether this machine knows the first `end` records of the peer's log, apart from those `coming`.
-spec fn Machine.has_read(self, peer: Machine, month: Month, end: Int, coming: [Record]) -> Bool {
+// Whether this machine knows the first `end` records of the peer's log.
+spec fn Machine.has_read(self, peer: Machine, month: Month, end: Int) -> Bool {
   if not (@keeps(month) and peer.keeps(month)) { return true }
-  end <= peer.log(month).size and every at in 0..end {
-    follows_from(@log(month), peer.log(month)[at]) or coming.has(peer.log(month)[at])
-  }
+  end <= peer.log(month).size
+    and every at in 0..end { follows_from(@log(month), peer.log(month)[at]) }
 }
 
 spec fn Machine.has_seen(self, peer: Machine, seen: Map<Month, Size>) -> Bool {
-  every month: Month { @has_read(peer, month, seen.get(month) else 0, []) }
+  every month: Month { @has_read(peer, month, seen.get(month) else 0) }
 }
 
 spec fn has_no_gaps(machines: [Machine]) -> Bool {
@@ -29,9 +28,9 @@ spec fn is_truthful(envelope: Envelope<Message>, machines: [Machine]) -> Bool {
   match envelope.message {
     :ask(ask) =>
       ask.oldest_month <= sender.month() - past_months_kept and sender.has_seen(receiver, ask.seen)
-    :news(news) => receiver.has_read(sender, news.month, news.end, news.records)
+    :news(news) => receiver.has_read(sender, news.month, news.start)
       and (not sender.keeps(news.month)
-        or every record in news.records { sender.log(news.month).has(record) })
+        or news.journal.records().is_prefix_of(sender.log(news.month)))
   }
 }
 
@@ -42,12 +41,11 @@ proof fn what_was_read_stays_read(
   later_peer: Machine,
   month: Month,
   end: Int,
-  coming: [Record],
 ) {
   require later_reader.continues(reader), later_peer.continues(peer)
-  require reader.has_read(peer, month, end, coming)
+  require reader.has_read(peer, month, end)
 
-  claim later_reader.has_read(later_peer, month, end, coming)
+  claim later_reader.has_read(later_peer, month, end)
 
   if later_reader.keeps(month) {
     a_longer_log_implies_more(reader.log(month), later_reader.log(month))
@@ -67,17 +65,9 @@ proof fn what_was_seen_stays_seen(
   claim later_reader.has_seen(later_peer, seen)
 
   prove every month: Month {
-    later_reader.has_read(later_peer, month, seen.get(month) else 0, [])
+    later_reader.has_read(later_peer, month, seen.get(month) else 0)
   } by {
-    what_was_read_stays_read(
-      reader,
-      peer,
-      later_reader,
-      later_peer,
-      month,
-      seen.get(month) else 0,
-      [],
-    )
+    what_was_read_stays_read(reader, peer, later_reader, later_peer, month, seen.get(month) else 0)
   }
 }
 
@@ -100,8 +90,7 @@ proof fn a_message_stays_truthful(
       after[to],
       after[from],
       news.month,
-      news.end,
-      news.records,
+      news.start,
     )
   }
 }

@@ -7,7 +7,7 @@ spec fn Cluster.is_healthy(self) -> Bool {
 }
 
 spec fn Machine.has_caught_up(self, peer: Machine) -> Bool {
-  every month: Month { @has_read(peer, month, peer.log(month).size, []) }
+  every month: Month { @has_read(peer, month, peer.log(month).size) }
 }
 
 // Whether the reader has caught up with the peer, or its ask is on its way, or some news is.
