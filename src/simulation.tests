@@ -77,6 +77,11 @@ test "with no gifts or sign-ins, the extras are the articles that readers got be
   expect totals_of(text)[0] == totals(extras, 0, 0)[0]
 }
 
+test "a restart says which months it drops, even when it's the one after the last step" {
+  output = output_of("read east ann tides\ncrash east\nmonth 2027-03\n{each("restart east", "")}")
+  expect output.contains("t=0    east     restarts, drops 2027-01\n")
+}
+
 type EventCount = Int where 0 <= it <= 150
 
 // Leaves out what the model doesn't work out: padding, the time taken to settle, and the traffic.
