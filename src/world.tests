@@ -48,15 +48,16 @@ fn Office.learn(edit self, facts: Facts) {
 
 fn Office.kept_months(self) -> Set<Int> { @months_begun.union(Set.of(@known.map(fact => fact.0))) }
 
-// Returns the months that it drops.
-fn Office.follow_clock(edit self) -> List<Int> {
+// Nothing else drops a month, and this returns the words that say so.
+fn Office.follow_clock(edit self) -> Text {
   kept_before = @kept_months()
   month = max(@month, @clock)
   @month = month
   @months_begun.add(month)
   @months_begun.retain(begun => begun >= month - 1)
   @known.retain(fact => fact.0 >= month - 1)
-  kept_before.difference(@kept_months()).keys().sorted()
+  dropped = kept_before.difference(@kept_months()).keys().sorted()
+  dropped.map(each => ", drops {month_names[each]}").join("")
 }
 
 // Returns what the event prints.
@@ -72,9 +73,10 @@ pub fn World.run(edit self, event: Event) -> Text {
       @say(place.name, if was_up { "crashes" } else { "is already down" })
     }
     :restart(place) => {
-      was_up = replace(edit @offices[Int(place)].is_up, true)
-      _ = @offices[Int(place)].follow_clock()
-      @say(place.name, if was_up { "is already up" } else { "restarts" })
+      edit office = @offices[Int(place)]
+      was_up = replace(edit office.is_up, true)
+      text = if was_up { "is already up" } else { "restarts{office.follow_clock()}" }
+      @say(place.name, text)
     }
     :network(weather) => {
       @weather = weather
@@ -175,8 +177,7 @@ fn World.set_clock(edit self, place: Place, month: Int) -> Text {
   var text = "clock says {month_names[month]}"
   if not office.is_up { return text }
   if month < office.month { text += ", but stays in {month_names[office.month]}" }
-  for dropped in office.follow_clock() { text += ", drops {month_names[dropped]}" }
-  text
+  text + office.follow_clock()
 }
 
 fn World.connects(self, from: Place, to: Place) -> Bool {
@@ -237,14 +238,16 @@ fn World.views(self) -> Text {
 
 // Returns the last tables and totals. Whatever a region has, or is being sent, reaches them all.
 pub fn World.finish(edit self) -> Text {
-  for edit office in @offices { _ = office.follow_clock() }
+  down = Place.all.filter(place => not @offices[Int(place)].is_up)
+  restarts = down.map(place => @run(:restart(place))).join("")
   for letter in @mail {
     if letter.news is some(facts) { @offices[Int(letter.to)].learn(facts) }
   }
 
   surviving = Set.of(@offices.flat_map(office => office.known.keys()))
   months = Set.of(@offices.flat_map(office => office.kept_months().keys())).keys().sorted()
-  months.map(month => @table(month, in_month(surviving, month))).join("")
+  restarts
+    + months.map(month => @table(month, in_month(surviving, month))).join("")
     + "Extra articles given away during splits: {@extras_in_splits.size}\n"
     + @extras_in_splits.join("")
     + "Extra articles given away while news was on its way: {@other_extras.size}\n"
