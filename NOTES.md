@@ -38,6 +38,7 @@
   it hasn't reached wait there until it does.
 - A region keeps last month's records, for regions whose clocks are behind. It drops older ones,
   whether or not they have been passed on.
+- Every month that a region drops is printed, also when it restarts after the last step.
 - A region that's down answers nobody, and a read or a sign-in that's sent to it leaves no record.
 - A region that restarts goes by what its clock says then, whatever it said while it was down.
 - The last tables lack any record that was dropped before it was passed on. The count of extras

@@ -79,6 +79,14 @@ pub fn Cluster.node(self, region: Region) -> read Node? {
 
 pub fn Cluster.running(self, region: Region) -> read Node { @node(region) else panic("it's down") }
 
+// The months that the region has in memory, or on its disk if it's down, oldest first.
+pub fn Cluster.kept_months(self, region: Region) -> List<Month> {
+  match @machines[region] {
+    :up(running) => running.node.ledgers.keys().sorted()
+    :down(disk) => disk.logs.keys().sorted()
+  }
+}
+
 // Returns none while the region is down.
 pub fn Cluster.open(edit self, region: Region, request: Request) -> Verdict? {
   // A region that's up always answers, and never needs the network.

@@ -6,7 +6,7 @@ import ./gift_links { GiftLink }
 import ./history { Article }
 import ./months { Month }
 import ./network { Faults, Region }
-import ./node { Policy, Request }
+import ./node { Node, Policy, Request }
 import ./readers { Identity }
 import ./report
 import ./scenario { Read, Scenario, Step }
@@ -46,8 +46,7 @@ fn Simulation.run(edit self, step: Step) -> Text {
     :sign_in(region, browser, account) => @line(region, @sign_in(region, browser, account))
     :crash(region) =>
       @line(region, if @cluster.crash(region) { "crashes" } else { "is already down" })
-    :restart(region) =>
-      @line(region, if @cluster.restart(region) { "restarts" } else { "is already up" })
+    :restart(region) => @line(region, @restart(region))
     :set_clocks(month, regions) =>
       regions.map(region => @line(region, @set_clock(region, month))).join("")
     :network(faults) => {
@@ -114,22 +113,30 @@ fn Simulation.sign_in(edit self, region: Region, browser: Identity, account: Ide
   "{action}: {report.balance(node, account)}"
 }
 
+fn Simulation.restart(edit self, region: Region) -> Text {
+  kept_before = @cluster.kept_months(region)
+  if not @cluster.restart(region) { return "is already up" }
+  "restarts{describe_drops(kept_before, @cluster.running(region))}"
+}
+
 fn Simulation.set_clock(edit self, region: Region, month: Month) -> Text {
-  kept_before = @cluster.node(region)?.ledgers.keys() else []
+  kept_before = @cluster.kept_months(region)
   @cluster.set_clock(region, month)
   var text = "clock says {months.name(month)}"
   node = @cluster.node(region) else return text
   if node.month != month { text += ", but stays in {months.name(node.month)}" }
-  for kept in kept_before.sorted() {
-    if not node.ledgers.has(kept) { text += ", drops {months.name(kept)}" }
-  }
-
-  text
+  text + describe_drops(kept_before, node)
 }
 
 fn Simulation.finish(edit self) -> Text {
+  var restarts = ""
+  for region in 0..@regions.size {
+    if @cluster.node(region) is none { restarts += @run(:restart(region)) }
+  }
+
   nodes = @cluster.settle()
-  @network_line("settles: every region is up, and has heard from the others")
+  restarts
+    + @network_line("settles: every region is up, and has heard from the others")
     + "\n{report.allowances(nodes, @visitors)}"
     + report.costs(@audit, @regions)
     + report.traffic(@cluster.network.traffic)
@@ -148,6 +155,11 @@ table describe_finding(finding: Finding?) -> Str {
   some(:extra)            => " [extra]"
   some(:needless_refusal) => " [for lack of news]"
   none                    => ""
+}
+
+fn describe_drops(kept_before: [Month], node: Node) -> Text {
+  dropped = kept_before.filter(month => not node.ledgers.has(month))
+  dropped.map(month => ", drops {months.name(month)}").join("")
 }
 
 fn describe_faults(faults: Faults) -> Text {
