@@ -50,6 +50,7 @@ test "a mistake is reported with its line" {
   expect problem("split east |") == "2: expected: split REGION... [| REGION...]..."
   expect problem("split east | east") == "2: east is listed twice"
   expect problem("network delay 5..2") == "2: 5..2 isn't a range from low to high"
+  expect problem("network delay 1..") == "2: 1.. isn't a range from low to high"
   expect problem("network loss 101%") == "2: 101% isn't a chance from 0% to 100%"
   expect problem("wait -1") == "2: -1 isn't a number from 0 to 4294967295"
   expect problem("month 2027-13") == "2: 2027-13 isn't a month such as 2027-01"
