@@ -55,3 +55,20 @@ test "a mistake is reported with its line" {
   expect problem("wait -1") == "2: -1 isn't a number from 0 to 4294967295"
   expect problem("month 2027-13") == "2: 2027-13 isn't a month such as 2027-01"
 }
+
+test "a message names what's wrong with a value that's cut short at either end" {
+  (words, value) = each(
+    ("network delay", "10..12"),
+    ("network loss", "100%"),
+    ("network repeats", "100%"),
+    ("month", "2027-02"),
+    ("start", "2027-02"),
+    ("split", "east|west"),
+  )
+
+  for start in 0..value.size {
+    for end in start + 1..=value.size {
+      expect not problem("{words} {value[start..end]}").starts_with("2:  ")
+    }
+  }
+}
