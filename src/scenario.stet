@@ -166,8 +166,10 @@ fn parse_faults(words: [Str]) -> Faults {
     match pair {
       ["delay", range] => {
         (low, high) = range.cut_text("..")
+        not_a_range = not_a("a range from low to high", range)
+        if low == "" or high == "" { fail not_a_range }
         (min_delay, max_delay) = (parse_count(low), parse_count(high else low))
-        if min_delay > max_delay { fail not_a("a range from low to high", range) }
+        if min_delay > max_delay { fail not_a_range }
         faults = Faults { ..faults, min_delay, max_delay }
       }
       ["loss", chance] => faults.loss = parse_percent(chance)
