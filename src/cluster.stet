@@ -7,7 +7,7 @@ import ./months { Month }
 import ./network { Envelope, Faults, Network, Region }
 import ./node { Disk, Node, Policy, Request, past_months_kept }
 import ./readers { Identity }
-import ./records { Record, a_longer_log_implies_more, follows_from }
+import ./records { Record, a_longer_log_implies_more, follows_from, was_granted }
 
 // `progress` has an entry for each region.
 type Running { node: Node, progress: List<Progress> }
@@ -27,6 +27,10 @@ spec fn Machine.log(self, month: Month) -> [Record] {
     :up(running) => running.node.log(month)
     :down(disk) => if disk.logs.get(month) is some(log) { log } else { [] }
   }
+}
+
+spec fn Machine.has_granted(self, request: Request) -> Bool {
+  was_granted(@log(@month()), request.identity, request.article, :credit)
 }
 
 spec fn Machine.continues(self, before: Machine) -> Bool {
@@ -92,6 +96,12 @@ pub fn Cluster.open(edit self, region: Region, request: Request) -> Verdict? {
   // A region that's up always answers, and never needs the network.
   claim (result is not none) == (old @machines[region] is :up(_))
   claim identical(@network, old @network)
+
+  // An article that's opened is written down, and one that's written down is never refused.
+  claim if result is some(answer) {
+    @machines[region].has_granted(request) == (answer != :refused)
+      and if (old @machines[region]).has_granted(request) { answer != :refused }
+  }
 
   verdict = if edit @machines[region] is :up(running) {
     some(running.node.open(request))

@@ -92,13 +92,14 @@ pub fn Node.open(edit self, request: Request) -> Verdict {
   spec before = old @ledgers[@month]
   spec identity = request.identity
   spec article = request.article
+  spec has_valid_link = request.link is some(link) and link.opens(old @policy.gift_key, article)
 
   // Only a new article is refused, and only when there's no gift and no credit.
   claim (result == :refused)
-    == (not (old @policy).is_gift(request)
+    == (not has_valid_link
       and not before.can_read(identity, article)
       and before.credits_used(identity) >= old @policy.allowance)
-  claim (result == :gifted) == (old @policy).is_gift(request)
+  claim (result == :gifted) == has_valid_link
   claim (result == :charged)
     == (result != :refused and result != :gifted and not before.can_read(identity, article))
   claim if result == :refused or result == :reopened { identical(@current(), before) }
