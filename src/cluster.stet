@@ -57,6 +57,18 @@ pub type Cluster {
   }
   // Nothing that happens, even a crash, removes or moves a record of a month that's still kept.
   claim every method { all_continue(@machines, old @machines) }
+  // A running node is never behind its clock, and nothing else ends a month.
+  claim @clocks.size == @machines.size
+  claim every region, machine in @machines {
+    if machine is :up(_) { machine.month() >= @clocks[region] }
+  }
+  claim every method { follow_clocks(@machines, old @machines, @clocks) }
+
+spec fn follow_clocks(machines: [Machine], before: [Machine], clocks: [Month]) -> Bool {
+  machines.size == before.size == clocks.size and every region, machine in machines {
+    machine.month() <= max(before[region].month(), clocks[region])
+  }
+}
 
 spec fn all_continue(machines: [Machine], before: [Machine]) -> Bool {
   machines.size == before.size
@@ -120,6 +132,10 @@ pub fn Cluster.sign_in(edit self, region: Region, browser: Identity, account: Id
 }
 
 pub fn Cluster.set_clock(edit self, region: Region, month: Month) {
+  claim every each, clock in @clocks {
+    clock == if each == region { month } else { old @clocks[each] }
+  }
+
   @clocks[region] = month
   if edit @machines[region] is :up(running) { running.node.set_clock(month) }
   proof growth_opens_no_gap(old @machines, @machines)
