@@ -75,6 +75,20 @@ spec fn all_continue(machines: [Machine], before: [Machine]) -> Bool {
     and every region, machine in machines { machine.continues(before[region]) }
 }
 
+// Whether a region has the record under this month, or news of this month is bringing it.
+spec fn Cluster.holds(self, month: Month, record: Record) -> Bool {
+  (any machine in @machines { machine.log(month).has(record) }) or any envelope: Envelope<Message> {
+    @network.carries(envelope) and envelope.message.brings(month, record)
+  }
+}
+
+// Whether no record has been made up, or put under another month.
+spec fn Cluster.adds_nothing_to(self, before: Cluster) -> Bool {
+  every month: Month, record: Record {
+    if @holds(month, record) { before.holds(month, record) }
+  }
+}
+
 fn start(take node: Node, region_count: Size) -> Machine {
   :up(Running { node, progress: List.filled(region_count, Progress()) })
 }
@@ -149,6 +163,8 @@ pub fn Cluster.heal(edit self) { @network.heal() }
 
 // Returns false if the region was down already.
 pub fn Cluster.crash(edit self, region: Region) -> ignorable Bool {
+  claim @adds_nothing_to(old self)
+
   disk = @node(region)?.disk() else return false
   @machines[region] = :down(disk)
   proof growth_opens_no_gap(old @machines, @machines)
@@ -157,6 +173,8 @@ pub fn Cluster.crash(edit self, region: Region) -> ignorable Bool {
 
 // Returns false if the region was up already.
 pub fn Cluster.restart(edit self, region: Region) -> ignorable Bool {
+  claim @adds_nothing_to(old self)
+
   :down(disk) = @machines[region] else return false
   var node = Node.restart(@policy, disk)
   node.set_clock(@clocks[region])
@@ -167,6 +185,8 @@ pub fn Cluster.restart(edit self, region: Region) -> ignorable Bool {
 
 // Every running node asks every other for news, and one tick passes.
 pub fn Cluster.tick(edit self) {
+  claim @adds_nothing_to(old self)
+
   @ask_everyone()
   @network.tick()
   _ = @deliver()
@@ -174,6 +194,7 @@ pub fn Cluster.tick(edit self) {
 
 // Ends every fault, runs until no node has news for another, and returns the nodes.
 pub fn Cluster.settle(edit self) -> List<Node> {
+  claim @adds_nothing_to(old self)
   claim result.size == @machines.size
   claim every region, node in result {
     @machines[region] is :up(running) and identical(node, running.node)
@@ -189,6 +210,7 @@ pub fn Cluster.settle(edit self) -> List<Node> {
 }
 
 fn Cluster.end_faults(edit self) {
+  claim @adds_nothing_to(old self)
   claim @is_healthy()
 
   @network.heal()
@@ -200,6 +222,7 @@ fn Cluster.end_faults(edit self) {
 fn Cluster.swap_news(edit self) -> Bool {
   proved require @is_healthy()
 
+  claim @adds_nothing_to(old self)
   claim @is_healthy()
   claim result or every reader in 0..@machines.size, peer in 0..@machines.size {
     reader == peer or @machines[reader].has_caught_up(@machines[peer])
@@ -217,6 +240,7 @@ fn Cluster.swap_news(edit self) -> Bool {
 }
 
 fn Cluster.ask_everyone(edit self) {
+  claim @adds_nothing_to(old self)
   claim if (old self).is_healthy() { @is_healthy() and @all_will_find_out() }
 
   for from in 0..@machines.size {
@@ -240,6 +264,7 @@ fn Cluster.ask_everyone(edit self) {
 }
 
 fn Cluster.ask(edit self, from: Region, to: Region) {
+  claim @adds_nothing_to(old self)
   claim if (old self).is_healthy() {
     @is_healthy() and @will_find_out(from, to) and @forgets_no_ask(old self)
   }
@@ -253,6 +278,7 @@ fn Cluster.ask(edit self, from: Region, to: Region) {
 
 // Hands over the messages that have arrived, and returns whether any of them brought news.
 fn Cluster.deliver(edit self) -> Bool {
+  claim @adds_nothing_to(old self)
   claim if (old self).is_healthy() { @is_healthy() and (result or @forgets_no_ask(old self)) }
 
   var had_news = false
@@ -266,6 +292,12 @@ fn Cluster.deliver(edit self) -> Bool {
 // Returns whether a node took in news.
 fn Cluster.handle(edit self, envelope: Envelope<Message>) -> Bool {
   proved require is_truthful(envelope, @machines)
+
+  claim every month: Month, record: Record {
+    if @holds(month, record) {
+      (old self).holds(month, record) or envelope.message.brings(month, record)
+    }
+  }
 
   claim if (old self).is_healthy() {
     @is_healthy() and match envelope.message {

@@ -14,6 +14,10 @@ pub data News { month: Month, journal: Journal, start: Size }
 
 pub type Message = ask(Ask) | news(News)
 
+pub spec fn Message.brings(self, month: Month, record: Record) -> Bool {
+  self is :news(news) and news.month == month and news.journal.records().has(record)
+}
+
 // How far a node has read one other node's logs. It isn't saved, so after a crash the node asks for
 // everything again.
 pub type Progress { pub readonly seen: Map<Month, Size> = Map() }
