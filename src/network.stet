@@ -122,7 +122,7 @@ pub fn Network.receive(edit self) -> Envelope<T>? {
   }
 
   while @in_flight.peek() is some(next) and next.due <= @now {
-    arrived = try @in_flight.pop(arrives_before)
+    arrived = @in_flight.pop(arrives_before) else panic("`peek` found a message")
     if @connects(arrived.envelope.from, arrived.envelope.to) { return take arrived.envelope }
     @traffic.lost += 1
   }
