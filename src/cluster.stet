@@ -283,6 +283,11 @@ fn Cluster.deliver(edit self) -> Bool {
 
   var had_news = false
   while @network.receive() is some(envelope) {
+    // An ask that's taken off the network is answered, unless its asker has caught up.
+    invariant if (old self).is_healthy() {
+      @is_healthy() and (had_news or @forgets_no_ask(old self))
+    }
+
     if @handle(envelope) { had_news = true }
   }
 

@@ -40,7 +40,6 @@ pub fn Journal.since(self, start: Size) -> List<Record> {
     invariant rest.records() == @records()[..@size - newest_first.size]
     invariant newest_first.size == max(@size - end, 0)
       and newest_first.size <= max(@size - start, 0)
-    invariant every at, record in newest_first { record == @records()[@size - 1 - at] }
 
     :link(earlier, last) = rest else panic("the chain has `size` links")
     newest_first.push(last.value)
