@@ -4,7 +4,7 @@
 - **How long does a sign-in join two histories?** Here, for the month in which it happens. If it
   lasted longer, a sign-in that arrived late from January could lower February's allowance, which
   the spec forbids. The cost is that a browser starts each month with an allowance of its own, until
-  it signs in again.
+  it signs in again. Till then, an article that both it and its account open uses a credit of each.
 - **What if two accounts sign in on one browser?** All three become one reader for that month, with
   one allowance. Choosing one account would take articles back from the other when regions merge.
 - **What does a region do with a gift link that was made across a split?** It honors it at once,
@@ -13,6 +13,20 @@
 - **Which articles count as extra?** Those that a region opened, but would have refused if it had
   known all that every region had done so far. A sign-in can also put a reader over the limit, with
   no split at all. That shows in the reader's allowance, and isn't counted as extra.
+- **Does "during splits" mean the time, or the cause?** Here the time: the network was split as the
+  article was opened. So it counts a race between two regions on the same side, and an extra just
+  after a heal goes under "while news was on its way". By cause, those two would change places.
+- **Can a clock that jumps ahead by mistake be put right?** Not here, as a region never goes back.
+  After `month 2072-01 east`, east drops this month's articles, and its readers get one allowance to
+  last until 2072. Refusing a jump of over a month would limit that, but would also hold back a
+  region that has been down for months.
+- **May a region drop records that it hasn't passed on?** Here it does, once they're two months old,
+  so that a region that never returns can't make the others keep everything. A region that's still
+  in that month then never hears of them. The last tables lack them, though the count of extras goes
+  by every record that was ever made. The alternative is to keep a month until all have left it.
+- **Should a run's length have a limit?** Here `wait`, `delay` and `--steps` go up to 4,294,967,295.
+  The longest `wait` takes about nine minutes with two regions. With as long a delay it would run
+  out of memory, as would that many steps. A lower limit would refuse those at once.
 
 ## Rules that must always hold
 1. **Nobody is charged twice.** An article uses at most one of my credits in a month, however often
@@ -36,12 +50,10 @@
 - A reader who is over the limit has no credits left, and owes nothing next month.
 - A region goes by its own clock, and never goes back to an earlier month. Records from a month that
   it hasn't reached wait there until it does.
-- A region keeps last month's records, for regions whose clocks are behind. It drops older ones,
-  whether or not they have been passed on.
+- A region keeps last month's records, for regions whose clocks are behind, and drops older ones.
 - Every month that a region drops is printed, also when it restarts after the last step.
 - A region that's down answers nobody, and a read or a sign-in that's sent to it leaves no record.
 - A region that restarts goes by what its clock says then, whatever it said while it was down.
-- The last tables lack any record that was dropped before it was passed on. The count of extras
-  still goes by every record that was ever made.
-- An extra article counts as "during splits" if the network was split as it was opened. It stays
-  counted even if a gift later returns its credit.
+- An extra article stays counted even if a gift later returns its credit.
+- Names are compared byte for byte, so `Tides` and `tides` are two articles. A `#` begins a comment
+  even inside a name.

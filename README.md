@@ -40,7 +40,8 @@ Playing [scenarios/split.txt](scenarios/split.txt) prints:
 
 `[extra]` marks an article that the region would have refused if it had known everything, and
 `[for lack of news]` marks a refusal that it wouldn't have made. The exit code is 1 for a mistake in
-the scenario, 2 for a wrong option or a file that can't be read, and 3 if output was lost.
+the scenario, 2 for a wrong option or a file that can't be read, and 3 if output was lost. A closed
+pipe, as with `| head`, ends it quietly with 141.
 
 ## Scenarios
 A scenario has one step on each line, and `#` begins a comment. It starts with `regions NAME...`,
@@ -59,6 +60,9 @@ and may then set `allowance 3`, `seed 1` and `start 2027-01`, which are the defa
 | `show` | Prints each reader's allowance, as each region sees it now. |
 
 After the last step the faults end, every node restarts, and they run until they agree.
+
+Every tick is played, with a message from each region to each other, so a `wait` of a billion takes
+minutes. A restart reads all of its region's records again.
 
 ## How it works
 A node (src/node.stet) keeps a ledger for each month: a log of grants and sign-ins, and an index of
@@ -82,8 +86,11 @@ Proved of a node, for any records in any order:
   only its own records. Last month is kept, and the months before it are dropped.
 
 Proved of the regions together, through any delays, repeats, losses, splits and crashes:
-- A region that's up answers a request without using the network.
-- No region goes back a month, or loses a record of a month that it still keeps.
+- A region that's up answers a request without using the network. It writes down each article that
+  it opens, and never refuses one that it has written down for that reader and month.
+- No region goes back a month, or loses a record of a month that it still keeps. A running region is
+  never behind its clock, and moves on only as far as that clock says.
+- Passing news on, crashing and restarting make up no record, and move none to another month.
 - News never leaves a gap. For each month that both keep, a region knows every record of another's
   log up to the place that it has noted, even if either crashed while the news was on its way.
 - Once they have settled, each region knows all that the others do of the months that it keeps.
@@ -96,10 +103,12 @@ Proved of the count of extras, for the decisions and sign-ins that it's told of:
 
 The proofs stop there. They're about calls that return, so these are only tested:
 - That settling comes to an end, and that no scenario makes the program panic.
-- That each step reaches the right node and the count of extras, that a node is handed just the
-  news that it was sent, and all that's printed. Drawn scenarios with every kind of step, and clocks
-  up to four months apart, are compared line by line with a slow model (src/world.tests). Where
-  delays and losses are random, the model is told which records got through, and works out the rest.
+- That each step reaches the right node and the count of extras, that only a `month` step sets a
+  clock, that a node is handed just the news that it was sent, and all that's printed. Drawn
+  scenarios with every kind of step, and clocks up to four months apart, are compared line by line
+  with a slow model (src/world.tests). Where delays and losses are random, the model is told which
+  records got through, and works out the rest.
+- That memory grows with the messages plus the records, however slow the network is.
 - The padding, the time taken to settle and the count of messages, on the two sample scenarios.
 - That a gift link is valid for just its own article.
 - The network's timing and rates of faults, the reading of scenarios and the exit codes.
