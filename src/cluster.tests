@@ -51,10 +51,12 @@ test "news that answers an ask from before a crash leaves no gap" {
   expect cluster.running(1).current().journal == cluster.running(0).current().journal
 }
 
-// What really happened in each month, and what each region has let each visitor read.
+// What really happened in each month, what each region has let each visitor read, and who is signed
+// in.
 type Witness {
   records: Map<Month, List<SampleRecord>> = Map(),
   shown: Set<(Region, Month, Visitor, Story)> = Set(),
+  accounts: Map<Browser, Account> = Map(),
 }
 
 fn Witness.read(
@@ -71,8 +73,15 @@ fn Witness.read(
     none
   }
 
-  request = Request { identity: visitor.identity(), article: story.article(), link }
-  left_before = cluster.running(region).credits_left(visitor.identity())
+  var request = Request { identity: visitor.identity(), article: story.article(), link }
+  var joined = copy cluster.running(region)
+  if visitor is :anonymous(browser) and @accounts.get(browser) is some(account) {
+    request.account = Visitor.signed_in(account).identity()
+    joined.sign_in(visitor.identity(), Visitor.signed_in(account).identity())
+    @saw(joined.month, :signed_in(browser, account))
+  }
+
+  left_before = joined.credits_left(visitor.identity())
   verdict = cluster.open(region, request) else panic("a region that's up always answers")
   node = cluster.running(region)
   left_after = node.credits_left(visitor.identity())
@@ -120,6 +129,7 @@ fn take_a_step(
     16 => if cluster.node(region) is some(node) {
       (browser, account) = (pick(edit rng, Browser.all), pick(edit rng, Account.all))
       witness.saw(node.month, :signed_in(browser, account))
+      witness.accounts[browser] = account
       cluster.sign_in(
         region,
         Visitor.anonymous(browser).identity(),

@@ -15,7 +15,12 @@ pub const past_months_kept = 1
 // The same in every region.
 pub data Policy { allowance: Size, gift_key: GiftKey }
 
-pub data Request { identity: Identity, article: Article, link: GiftLink? = none }
+pub data Request {
+  identity: Identity,
+  article: Article,
+  link: GiftLink? = none,
+  account: Identity? = none,  // A browser that's signed in says so with every request.
+}
 
 // Each month has its own ledger, and only the current one decides anything.
 pub type Node {
@@ -88,6 +93,7 @@ spec fn Node.changed_only(self, month: Month, before: Map<Month, Ledger>) -> Boo
   }
 }
 
+// A signed-in browser is first joined to its account, whatever the verdict then is.
 pub fn Node.open(edit self, request: Request) -> Verdict {
   spec before = old @ledgers[@month]
   spec identity = request.identity
@@ -141,6 +147,8 @@ pub fn Node.open(edit self, request: Request) -> Verdict {
   }
 
   claim @changed_only(@month, old @ledgers)
+
+  if request.account is some(signed_in_as) { @sign_in(request.identity, signed_in_as) }
 
   is_gift = @policy.is_gift(request)
   edit ledger = @ledgers[@month]

@@ -58,6 +58,48 @@ test "one reader's gift and sign-in do nothing for another" {
   expect node.read("bob", "opera") == :refused
 }
 
+fn Node.read_as_ann(edit self, browser: Str, article: Str, link: GiftLink? = none) -> Verdict {
+  @open(Request {
+    identity: Identity(browser),
+    article: Article(article),
+    link,
+    account: Identity("ann"),
+  })
+}
+
+test "a signed-in browser shares its account's allowance, at a node that saw no sign-in" {
+  var node = new_node()
+  for article in ["tides", "vote"] { _ = node.read("ann", article) }
+  expect node.read_as_ann("anon-1", "tides") == :reopened
+  expect node.read_as_ann("anon-2", "opera") == :refused
+}
+
+test "a signed-in browser's read is a sign-in and then a read, whatever the verdict" {
+  var node = new_node()
+  for article in ["tides", "vote"].first_items(each(0..=2)) { _ = node.read("ann", article) }
+  (article, link) = (each("tides", "opera"), node.make_gift_link(Article(each("opera", "chess"))))
+
+  var expected = copy node
+  expected.sign_in(Identity("anon-1"), Identity("ann"))
+  expect node.read_as_ann("anon-1", article, link) == expected.read("anon-1", article, link)
+  expect node == expected
+}
+
+test "a browser's join is written down once, however often it reads" {
+  var node = new_node()
+  for _ in 0..3 { _ = node.read_as_ann("anon-1", "tides") }
+  expect node.current().journal.since(0)
+    == [:sign_in(Identity("anon-1"), Identity("ann")), charge("anon-1", "tides")]
+}
+
+test "a browser's gift gives its account a credit back before the read is decided" {
+  var node = new_node()
+  for article in ["tides", "vote"] { _ = node.read("ann", article) }
+  _ = node.read("anon-1", "tides", node.make_gift_link(Article("tides")))
+  expect node.read_as_ann("anon-1", "opera") == :charged
+  expect node.current().credits_used(Identity("ann")) == 2
+}
+
 fn charge(identity: Str, article: Str) -> Record {
   :grant(Grant { identity: Identity(identity), article: Article(article), payment: :credit })
 }
