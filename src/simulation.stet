@@ -20,6 +20,8 @@ type Simulation {
   regions: List<Text>,
   links: Map<Text, GiftLink> = Map(),
   visitors: Set<Identity> = Set(),
+  // The account that each browser remembers being signed in to. No region's fate affects it.
+  accounts: Map<Identity, Identity> = Map(),
 }
 
 fn Simulation.new(scenario: Scenario) -> Simulation {
@@ -74,7 +76,12 @@ fn Simulation.run(edit self, step: Step) -> Text {
 fn Simulation.read(edit self, region: Region, read: Read) -> Text {
   @visitors.add(read.identity)
   var action = "{read.identity} reads {read.article}"
-  var request = Request { identity: read.identity, article: read.article }
+  var request = Request {
+    identity: read.identity,
+    article: read.article,
+    account: @accounts.get(read.identity),
+  }
+
   if read.link_name is some(name) {
     // The link is missing if its region was down when it was shared.
     request.link = @links.get(name)
@@ -85,6 +92,7 @@ fn Simulation.read(edit self, region: Region, read: Read) -> Text {
   node = @cluster.running(region)
   if read.link_name is not none and verdict != :gifted { action += " (not a valid link)" }
   outcome = "{describe_verdict(verdict)}, {report.balance(node, read.identity)}"
+  if request.account is some(account) { @audit.see_sign_in(node.month, read.identity, account) }
   finding = @audit.see_decision(Decision {
     region,
     month: node.month,
@@ -109,6 +117,7 @@ fn Simulation.sign_in(edit self, region: Region, browser: Identity, account: Ide
   action = "{browser} signs in as {account}"
   @cluster.sign_in(region, browser, account)
   node = @cluster.node(region) else return unanswered(action)
+  @accounts[browser] = account
   @audit.see_sign_in(node.month, browser, account)
   "{action}: {report.balance(node, account)}"
 }

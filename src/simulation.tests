@@ -51,6 +51,15 @@ test "going over the limit by signing in isn't extra, but outrunning a sign-in i
   ) == totals(1, 0, 0)
 }
 
+test "a browser stays signed in when the month turns, and at a region that never heard of it" {
+  between = each("month 2027-02", "crash east\nmonth 2028-01", "split east")
+  output = output_of(
+    "sign-in east anon-1 ann\n{between}\nread west ann tides\nread west anon-1 tides\nread west anon-1 vote"
+  )
+  expect output.contains("anon-1 reads tides: opened again for free, 0 left")
+  expect output.contains("anon-1 reads vote: refused, 0 left")
+}
+
 test "a region that hasn't heard of a grant may refuse it, and that's counted" {
   text = "split east\nread east ann tides\nread west ann vote\nread west ann tides"
   expect totals_of(text) == totals(1, 0, 1)

@@ -23,6 +23,7 @@ pub type World {
   happened: Facts = Set(),
   links: Map<Int, Story> = Map(),
   visitors: Set<Visitor> = Set(),
+  answered_sign_ins: List<(Browser, Account)> = [],
   now: Int = 0,
   weather: Weather = Weather {},
   sides: List<List<Place>> = [],
@@ -113,8 +114,10 @@ fn World.read(edit self, visit: Visit) -> Text {
   Visit { place, visitor, story, link } = visit
   @visitors.add(visitor)
   var action = "{visitor.identity()} reads {story.name}{visit.via()}"
-  office = @offices[Int(place)]
-  if not office.is_up { return "{action}: {no_answer}" }
+  if not @offices[Int(place)].is_up { return "{action}: {no_answer}" }
+
+  latest = @answered_sign_ins.last_where(pair => visitor == :anonymous(pair.0))
+  if latest is some((browser, account)) { @record(place, :signed_in(browser, account)) }
 
   if link is some(number) and @links.get(number) == story {
     @record(place, :opened(visitor, story, :gift))
@@ -122,6 +125,7 @@ fn World.read(edit self, visit: Visit) -> Text {
   }
 
   if link is not none { action += " (not a valid link)" }
+  office = @offices[Int(place)]
   known = in_month(office.known, office.month)
   is_opened = @may_open(known, visit)
   mark = @judge(visit, office.month, is_opened)
@@ -167,6 +171,7 @@ fn World.sign_in(edit self, place: Place, browser: Browser, account: Account) ->
   @visitors.extend([:anonymous(browser), :signed_in(account)])
   action = "anon-{browser.name} signs in as {account.name}"
   if not @offices[Int(place)].is_up { return "{action}: {no_answer}" }
+  @answered_sign_ins.push((browser, account))
   @record(place, :signed_in(browser, account))
   "{action}: {@balance(place, :signed_in(account))}"
 }
