@@ -29,3 +29,17 @@ awk 'BEGIN {
   }
 }' | "$PROGRAM" play > out
 grep -q '^2027-01  *20000  *0  0 left (19997 over)' out
+
+# 20,000 browsers sign in once, to one account, and read on both sides of a split in three months.
+awk 'BEGIN {
+  print "regions east west"
+  print "split east"
+  for (i = 0; i < 20000; i++) print "sign-in east anon-" i " ann"
+  for (month = 2; month <= 4; month++) {
+    print "month 2027-0" month
+    for (i = 0; i < 20000; i++) { print "read east anon-" i " a" i; print "read west anon-" i " a" i }
+  }
+}' | "$PROGRAM" play > out
+test "$(grep -c 'opened for a credit' out)" = 18
+test "$(grep -c '^2027-0[34]  *3  *0  0 left  *ann + anon-0 + ' out)" = 2
+grep -qx 'Extra articles given away during splits: 0' out
