@@ -7,7 +7,7 @@ import ./months { Month }
 import ./network { Envelope, Faults, Network, Region }
 import ./node { Disk, Node, Policy, Request, past_months_kept }
 import ./readers { Identity }
-import ./records { Record, a_longer_log_implies_more, follows_from, was_granted }
+import ./records { Record, a_longer_log_implies_more, are_joined, follows_from, was_granted }
 
 // `progress` has an entry for each region.
 type Running { node: Node, progress: List<Progress> }
@@ -127,6 +127,14 @@ pub fn Cluster.open(edit self, region: Region, request: Request) -> Verdict? {
   claim if result is some(answer) {
     @machines[region].has_granted(request) == (answer != :refused)
       and if (old @machines[region]).has_granted(request) { answer != :refused }
+  }
+
+  // A browser's join is written down too, and it never pays for what its account has there.
+  claim if result is some(answer) and request.account is some(account) {
+    are_joined(@machines[region].log(@machines[region].month()), request.identity, account)
+      and if (old @machines[region]).has_granted(Request { ..request, identity: account }) {
+        answer == :reopened or answer == :gifted
+      }
   }
 
   verdict = if edit @machines[region] is :up(running) {

@@ -1,5 +1,5 @@
 // All that a region knows about one month: a log of records, and an index that answers from them.
-part proofs/agreement
+part proofs/agreement, proofs/joining
 
 import ./history { Article, History }
 import ./journal { Journal }
@@ -49,6 +49,10 @@ pub fn Ledger.is_same_reader(self, a: Identity, b: Identity) -> Bool {
   @readers.leader(a) == @readers.leader(b)
 }
 
+pub spec fn Ledger.is_either(self, who: Identity, a: Identity, b: Identity) -> Bool {
+  @is_same_reader(who, a) or @is_same_reader(who, b)
+}
+
 pub fn Ledger.can_read(self, identity: Identity, article: Article) -> Bool {
   @histories.get(@readers.leader(identity)) is some(history) and history.has(article)
 }
@@ -64,6 +68,13 @@ pub fn Ledger.charged(self, identity: Identity) -> Set<Article> {
   }
 
   if @histories.get(@readers.leader(identity)) is some(history) { history.charged } else { Set() }
+}
+
+// The articles that would have used a credit, if the two were one reader.
+pub spec fn Ledger.charged_together(self, a: Identity, b: Identity) -> SpecSet<Article> {
+  SpecSet.of(@charged(a).keys())
+    .union(SpecSet.of(@charged(b).keys()))
+    .filter(article => not (@is_gifted(a, article) or @is_gifted(b, article)))
 }
 
 pub fn Ledger.credits_used(self, identity: Identity) -> Size {

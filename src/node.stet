@@ -4,7 +4,7 @@ part proofs/answers
 import ./access { Verdict }
 import ./gift_links { GiftKey, GiftLink }
 import ./history { Article }
-import ./ledger { Ledger, ledgers_agree }
+import ./ledger { Ledger, a_pool_is_charged_together, ledgers_agree, only_a_gift_frees_a_credit }
 import ./months { Month }
 import ./readers { Identity }
 import ./records { Grant, Record, a_longer_log_implies_more, follows_from }
@@ -98,6 +98,95 @@ pub fn Node.open(edit self, request: Request) -> Verdict {
   spec before = old @ledgers[@month]
   spec identity = request.identity
   spec article = request.article
+  spec account = request.account else identity  // Anyone else is joined only to themselves.
+  spec has_valid_link = request.link is some(link) and link.opens(old @policy.gift_key, article)
+  spec is_new = not before.can_read(identity, article) and not before.can_read(account, article)
+  spec used_before = before.charged_together(identity, account).size()
+
+  // Only a new article is refused, and only when there's no gift and no credit.
+  claim (result == :refused)
+    == (not has_valid_link and is_new and used_before >= old @policy.allowance)
+  claim (result == :gifted) == has_valid_link
+  claim (result == :charged) == (result != :refused and result != :gifted and is_new)
+  claim if result != :refused { @current().can_read(identity, article) }
+  claim if result == :gifted { @current().is_gifted(identity, article) }
+  claim if result == :charged { @current().charged(identity).has(article) }
+  claim if (result == :refused or result == :reopened)
+      and before.is_same_reader(identity, account) {
+    identical(@current(), before)
+  }
+
+  // A browser never pays for what its account has, or spends a credit that its account lacks. An
+  // account that had none left can only get one back by a gift that the browser has had.
+  claim if before.can_read(account, article) { result == :reopened or result == :gifted }
+  claim if result == :charged and before.credits_used(account) >= old @policy.allowance {
+    any what in before.charged(account) { before.is_gifted(identity, what) }
+  }
+
+  // Nobody loses an article. A charge is one that the two had this month, or the verdict admits to.
+  claim @month == old @month and @current().covers(before)
+  claim every who: Identity, what: Article {
+    if @current().charged(who).has(what) and not before.charged(who).has(what) {
+      before.is_either(who, identity, account)
+        and (before.charged_together(identity, account).has(what)
+          or (result == :charged and what == article))
+    }
+  }
+
+  // Only a browser and its account are joined. Only they gain anything: what either of them had
+  // this month, and this article, on the verdict's terms.
+  claim every a: Identity, b: Identity {
+    @current().is_same_reader(a, b)
+      == (before.is_same_reader(a, b)
+        or (before.is_either(a, identity, account) and before.is_either(b, identity, account)))
+  }
+
+  claim every who: Identity, what: Article {
+    if @current().can_read(who, what) and not before.can_read(who, what) {
+      before.is_either(who, identity, account)
+        and (before.can_read(identity, what)
+          or before.can_read(account, what)
+          or (result != :refused and what == article))
+    }
+  }
+
+  claim every who: Identity, what: Article {
+    if @current().is_gifted(who, what) and not before.is_gifted(who, what) {
+      before.is_either(who, identity, account)
+        and (before.is_gifted(identity, what)
+          or before.is_gifted(account, what)
+          or (result == :gifted and what == article))
+    }
+  }
+
+  // A request costs one credit at most, and never one that the reader doesn't have.
+  claim if result == :charged {
+    @current().credits_used(identity) == used_before + 1
+      and @current().credits_used(identity) <= @policy.allowance
+  } else {
+    @current().credits_used(identity) <= used_before
+  }
+
+  claim @changed_only(@month, old @ledgers)
+
+  if request.account is some(signed_in_as) { @sign_in(request.identity, signed_in_as) }
+  spec joined = @ledgers[@month]
+  proof a_pool_is_charged_together(joined, before, identity, account)
+  proof only_a_gift_frees_a_credit(before, identity, account)
+  prove every a: Identity, b: Identity {
+    joined.is_same_reader(a, b)
+      == (before.is_same_reader(a, b)
+        or (before.is_either(a, identity, account) and before.is_either(b, identity, account)))
+  }
+
+  @answer(request)
+}
+
+// Decides from the histories as they're joined now.
+fn Node.answer(edit self, request: Request) -> Verdict {
+  spec before = old @ledgers[@month]
+  spec identity = request.identity
+  spec article = request.article
   spec has_valid_link = request.link is some(link) and link.opens(old @policy.gift_key, article)
 
   // Only a new article is refused, and only when there's no gift and no credit.
@@ -148,8 +237,6 @@ pub fn Node.open(edit self, request: Request) -> Verdict {
 
   claim @changed_only(@month, old @ledgers)
 
-  if request.account is some(signed_in_as) { @sign_in(request.identity, signed_in_as) }
-
   is_gift = @policy.is_gift(request)
   edit ledger = @ledgers[@month]
   verdict = access.decide(ledger, @policy.allowance, request.identity, request.article, is_gift)
@@ -166,6 +253,7 @@ pub fn Node.sign_in(edit self, browser: Identity, account: Identity) {
   claim @month == old @month and @current().covers(before)
   claim @changed_only(@month, old @ledgers)
   claim @current().is_same_reader(browser, account)
+  claim if before.is_same_reader(browser, account) { identical(@current(), before) }
 
   // Signing in charges for nothing that neither history had paid for.
   claim every article in @current().charged(account) {

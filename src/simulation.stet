@@ -42,6 +42,15 @@ pub fn play<E>(scenario: Scenario, print: fn(Str) fails E) {
 }
 
 fn Simulation.run(edit self, step: Step) -> Text {
+  // Only a sign-in that's answered changes which account a browser is signed in to.
+  claim every who: Identity {
+    @accounts.get(who) == match step {
+      :sign_in(region, browser, account) if who == browser and @cluster.node(region) is not none =>
+        some(account)
+      else => (old @accounts).get(who)
+    }
+  }
+
   match step {
     :read(region, read) => @line(region, @read(region, read))
     :share(region, link_name, article) => @line(region, @share(region, link_name, article))
@@ -74,6 +83,11 @@ fn Simulation.run(edit self, step: Step) -> Text {
 }
 
 fn Simulation.read(edit self, region: Region, read: Read) -> Text {
+  // The region is told the reader's own account, and no other.
+  claim before Cluster.open(_, _, sent) {
+    sent.identity == read.identity and sent.account == (old @accounts).get(read.identity)
+  }
+
   @visitors.add(read.identity)
   var action = "{read.identity} reads {read.article}"
   var request = Request {

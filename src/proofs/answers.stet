@@ -28,7 +28,14 @@ pub fn nodes_give_the_same_answer(take east: Node, take west: Node, request: Req
 
   claim result
 
+  spec account = request.account else request.identity
+  spec in_east = east.ledgers[east.month].charged_together(request.identity, account)
+  spec in_west = west.ledgers[west.month].charged_together(request.identity, account)
   proof nodes_agree_on_a_month(east, west, east.month, request.identity)
+  proof nodes_agree_on_a_month(east, west, east.month, account)
+  prove every article: Article { in_east.has(article) == in_west.has(article) }
+  proof pigeonhole(in_east.keys(), article => article, in_west.keys())
+  proof pigeonhole(in_west.keys(), article => article, in_east.keys())
   east.credits_left(request.identity) == west.credits_left(request.identity)
     and east.open(request) == west.open(request)
 }

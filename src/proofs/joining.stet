@@ -1,0 +1,27 @@
+// How many credits two readers have used once they're joined.
+part of ledger
+
+pub proof fn a_pool_is_charged_together(after: Ledger, before: Ledger, a: Identity, b: Identity) {
+  require after.pools(a, before, a, b)
+
+  claim every article: Article {
+    after.charged(a).has(article) == before.charged_together(a, b).has(article)
+  }
+
+  claim after.credits_used(a) == before.charged_together(a, b).size()
+
+  spec together = before.charged_together(a, b)
+  prove every article: Article { after.charged(a).has(article) == together.has(article) }
+  pigeonhole(after.charged(a).keys(), article => article, together.keys())
+  pigeonhole(together.keys(), article => article, after.charged(a).keys())
+}
+
+// Joining `a` leaves `b` with no fewer charges, unless `a` was given something that `b` paid for.
+pub proof fn only_a_gift_frees_a_credit(ledger: Ledger, a: Identity, b: Identity) {
+  claim ledger.charged_together(a, b).size() >= ledger.credits_used(b)
+    or any article in ledger.charged(b) { ledger.is_gifted(a, article) }
+
+  if every article in ledger.charged(b) { not ledger.is_gifted(a, article) } {
+    pigeonhole(ledger.charged(b).keys(), article => article, ledger.charged_together(a, b).keys())
+  }
+}
