@@ -51,7 +51,7 @@ and may then set `allowance 3`, `seed 1` and `start 2027-01`, which are the defa
 |-|-|
 | `read REGION READER ARTICLE [via LINK]` | A browser or an account asks for an article. |
 | `share REGION LINK ARTICLE` | The region makes a gift link, which later steps call LINK. |
-| `sign-in REGION BROWSER ACCOUNT` | Two histories are joined. A browser's name begins with `anon-`. |
+| `sign-in REGION BROWSER ACCOUNT` | Two histories are joined, and the browser stays signed in. A browser's name begins with `anon-`. |
 | `wait TICKS` | Time passes, and at each tick the nodes ask each other for news. No other step takes time. |
 | `network [delay 1..4] [loss 10%] [repeats 10%]` | Sets the faults. What's left out goes back to a delay of 1 tick, and 0%. |
 | `split east \| west`, `heal` | Only regions on one side can talk. Any that aren't named form a side of their own, together. |
@@ -59,10 +59,18 @@ and may then set `allowance 3`, `seed 1` and `start 2027-01`, which are the defa
 | `month 2027-02 [REGION...]` | Sets those regions' clocks, or all of them. |
 | `show` | Prints each reader's allowance, as each region sees it now. |
 
-After the last step the faults end, every node restarts, and they run until they agree.
+A browser remembers the account of its latest sign-in that was answered, and says so with every
+read. The region joins the two for its own month before it decides, and prints no line for that.
+Nothing else carries a join into another month. So until the browser reads or signs in that month,
+`show` and the last tables list it apart from its account.
+
+After the last step the faults end, every node restarts, and they run until they agree. A region may
+drop old records that it hasn't passed on. The last tables can then lack reads that the count of
+extras includes.
 
 Every tick is played, with a message from each region to each other, so a `wait` of a billion takes
-minutes. A restart reads all of its region's records again.
+minutes. A very long wait with as long a delay can run out of memory. A restart reads all of its
+region's records again.
 
 ## How it works
 A node (src/node.stet) keeps a ledger for each month: a log of grants and sign-ins, and an index of
@@ -78,8 +86,12 @@ Proved of a node, for any records in any order:
   most one credit, and a gifted one uses none.
 - A request is refused exactly when the article is new to the reader, there's no valid gift link,
   and the node knows of no credit left. It never costs a credit that the reader doesn't have there.
-- A request joins nobody, and gives no article or gift to any other reader. A sign-in pools just
-  what its two readers had, and leaves everyone else as they were. A merge makes up no record.
+- A request from a signed-in browser joins it to its account, whatever the answer, and is decided on
+  what the two have between them that month. So it's never charged or refused for an article that
+  the node knows the account has. It gets none for a credit if the account has none left, unless
+  joining gives one back, because the browser was given an article that the account had paid for.
+- A request joins nobody else, and gives no article or gift to any other reader. A sign-in pools
+  just what its two readers had, and leaves everyone else as they were. A merge makes up no record.
 - No request, sign-in or merge takes away an article of the current month. A node that restarts from
   its logs has the same month, and the same articles, charges, gifts and joined names in it.
 - Requests, sign-ins and merged records change only their own month, and a new month starts with
@@ -87,7 +99,10 @@ Proved of a node, for any records in any order:
 
 Proved of the regions together, through any delays, repeats, losses, splits and crashes:
 - A region that's up answers a request without using the network. It writes down each article that
-  it opens, and never refuses one that it has written down for that reader and month.
+  it opens, and never refuses one that it has written down for that reader and month. It writes down
+  a signed-in browser's join too.
+- Only a sign-in at a region that's up changes which account a browser is signed in to, and it
+  always does. A read tells the region that account, and no other.
 - No region goes back a month, or loses a record of a month that it still keeps. A running region is
   never behind its clock, and moves on only as far as that clock says.
 - Passing news on, crashing and restarting make up no record, and move none to another month.
@@ -103,8 +118,9 @@ Proved of the count of extras, for the decisions and sign-ins that it's told of:
 
 The proofs stop there. They're about calls that return, so these are only tested:
 - That settling comes to an end, and that no scenario makes the program panic.
-- That each step reaches the right node and the count of extras, that only a `month` step sets a
-  clock, that a node is handed just the news that it was sent, and all that's printed. Drawn
+- That each step reaches the right node and the count of extras, that the count hears of a browser's
+  join before its read, that a read at a region that's down joins nothing, that only a `month` step
+  sets a clock, that a node is handed just the news that it was sent, and all that's printed. Drawn
   scenarios with every kind of step, and clocks up to four months apart, are compared line by line
   with a slow model (src/world.tests). Where delays and losses are random, the model is told which
   records got through, and works out the rest.
