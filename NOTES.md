@@ -6,7 +6,7 @@ None.
 ## Rules that must always hold
 1. **Nobody is charged twice.** An article uses at most one of my credits in a month, however often
    I open it, in whichever regions, signed in or not.
-2. **A gift is free.** An article that I open by a gift link uses none of my credits.
+2. **A gift is free.** An article that I open by a gift link that works uses none of my credits.
 3. **Nothing is taken back.** Once a region knows that I opened an article, I can read it there for
    the rest of the month, even if a merge puts me over the limit or the region crashes.
 4. **A new month is a fresh start.** Nothing from another month uses this month's credits, however
@@ -20,30 +20,51 @@ None.
    a credit when it knows that my account has none left, in any month and even in a split.
 8. **Staying signed in carries nothing over.** It carries no article, charge or gift from one month
    into another, and takes back nothing that I've opened.
+9. **Giving has limits.** No region makes a link or gives out a place when it knows that none is
+   left, and once the regions have heard from each other they agree on both counts.
+10. **An old link, or my own, gets me nothing.** An expired link, or one that the region knows is my
+    own, never gains me an article or a credit.
 
 ## Other rules
 Signing in:
 - A browser is signed in to the account of its latest sign-in that a region answered. There's no
-  sign-out. The browser itself remembers this, and says so with every read, so it holds at every
-  region at once, and through splits, crashes and dropped months.
-- When a signed-in browser reads at a region that's up, the region first joins it to that account,
-  in the region's own month, just as a sign-in there would. Then it decides. The join stands even if
-  the article is refused or is a gift.
+  sign-out. The browser itself remembers this, and says so with every read or give, so it holds at
+  every region at once, and through splits, crashes and dropped months.
+- When a signed-in browser reads or gives at a region that's up, the region first joins it to that
+  account, in the region's own month, just as a sign-in there would. Then it decides. The join
+  stands even if the article is refused or is a gift, or no link is made.
 - So whether the account has a credit left is judged after that join, in which a gift that the
   browser has had this month can give one back.
 - That join prints no line. The marks and the count of extras treat it as a sign-in just before the
-  read.
+  read or give.
 - Nothing else carries a join into another month: not news of an old sign-in, and not the account's
   own reading.
 - Two accounts that are joined to one browser within a month are one reader for that month, with one
   allowance. In later months the browser joins only the latest.
 
 Gifts:
-- A gift link is honored at once in every region, for any number of readers, and doesn't expire.
+- A gift link is honored at once in every region, even one that's cut off or whose clock is behind.
+- The newspaper's links (`share`) are for any number of readers, and don't expire.
 - A gift link to an article that has already used a credit gives that credit back, even if the two
   reads were in different regions.
-- A link to a different article, or one whose region was down when it was shared, is ignored, and
-  the request is decided like any other.
+- A link that doesn't work is ignored, and the request is decided like any other. A link to a
+  different article, or one that wasn't made, is "not a valid link".
+
+Links that readers give:
+- A reader may make `gifts` links a month, by the region's month and knowledge, to articles that the
+  region knows they have that month. Joined names share them, every link counts, and none uses a
+  credit. The giver is always an account. A link's name is used up even if the link wasn't made.
+- Links that a split or a join put over the limit all work, and nothing is owed next month.
+- A link has `places` places in each month, by the month of the region that's asked, even one before
+  the link's own. It has expired at a region whose month is two or more after the link's.
+- A reader takes a place unless the region knows that they have the article as a gift that month.
+  Joined names hold one place on a link between them, so a join can free one.
+- A link is a reader's own if they and its giver are one reader in the region's month. An own or
+  expired link is ignored even if the reader needs no place.
+- A gift stands, and so does its place, whatever later news or a later sign-in shows. So a browser
+  that uses a link and then signs in as its giver keeps the place, and returns the giver's credit.
+- Links and places are records of their month: they outlast crashes, and travel and are dropped with
+  the others.
 
 Months:
 - An article that was opened last month, even as a gift, is a new article this month.
@@ -63,6 +84,11 @@ Extras:
 - An article is extra if a region opened it, but would have refused it had it known all that every
   region had done so far. A join that puts a reader over the limit shows in their allowance, and
   isn't counted as extra.
+- That judges a link's places and whose it is by all the records too, but never whether it should
+  have been made. So a read that's charged because its link seemed full isn't extra if the link
+  really had a place, even when the charge puts the reader over the limit.
+- A link's places taken, and those over the limit, are counted for each month from all the records,
+  dropped ones too, and summed.
 - "During splits" means the time, not the cause: the network was split as the article was opened. So
   it counts a race between two regions on one side, and not an extra just after a heal.
 - An extra article stays counted even if a gift later returns its credit.
