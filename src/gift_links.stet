@@ -4,6 +4,7 @@ import sha256
 import ./history { Article }
 
 pub type GiftKey = Text where it.size >= 16  // The signature needs a key this long.
+pub type LinkName = distinct Text
 pub data GiftLink { signature: [u8; 32] }
 
 pub fn sign(key: GiftKey, article: Article) -> GiftLink {

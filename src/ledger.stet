@@ -1,15 +1,19 @@
 // All that a region knows about one month: a log of records, and an index that answers from them.
 part proofs/agreement, proofs/joining
 
+import ./gift_links { LinkName }
 import ./history { Article, History }
 import ./journal { Journal }
+import ./link_index { LinkIndex }
 import ./readers { Identity, Readers }
-import ./records { Grant, Record, are_joined, was_granted }
+import ./records { Grant, LinkUse, Record, Role, are_joined, took_role, was_granted }
 
 pub type Ledger {
   pub readonly journal: Journal,
   readers: Readers,
   histories: Map<Identity, History>,  // Each is kept under its reader's leader.
+  givers: LinkIndex,
+  guests: LinkIndex,
 }
   // The index says exactly what the log does.
   claim every a: Identity, b: Identity { @is_same_reader(a, b) == are_joined(@log(), a, b) }
@@ -19,13 +23,26 @@ pub type Ledger {
   claim every identity: Identity, article: Article {
     @is_gifted(identity, article) == was_granted(@log(), identity, article, :gift)
   }
+  claim every identity: Identity, link: LinkName, role: Role {
+    @has_role(identity, link, role) == took_role(@log(), identity, link, role)
+  }
+  // Joined names hold one place between them.
+  claim every identity: Identity, link: LinkName {
+    if @guests.has(identity, link) { @readers.leader(identity) == identity }
+  }
 
 pub spec fn Ledger.log(self) -> [Record] { @journal.records() }
 
 pub fn Ledger.new() -> Ledger {
   claim result.log().is_empty()
 
-  Ledger { journal: Journal(), readers: Readers(), histories: Map() }
+  Ledger {
+    journal: Journal(),
+    readers: Readers(),
+    histories: Map(),
+    givers: LinkIndex(),
+    guests: LinkIndex(),
+  }
 }
 
 // Rebuilds the index from a log, as after a crash. Every record keeps its position.
@@ -91,6 +108,19 @@ pub fn Ledger.gift_count(self, identity: Identity) -> Size {
   @histories.get(@readers.leader(identity))?.gifted.size else 0
 }
 
+pub fn Ledger.has_role(self, identity: Identity, link: LinkName, role: Role) -> Bool {
+  match role {
+    :giver => @givers.has(@readers.leader(identity), link)
+    :guest => @guests.has(@readers.leader(identity), link)
+  }
+}
+
+pub fn Ledger.links_made(self, identity: Identity) -> Size {
+  @givers.link_count(@readers.leader(identity))
+}
+
+pub fn Ledger.places_taken(self, link: LinkName) -> Size { @guests.reader_count(link) }
+
 // Whether the record would add nothing. It needn't be in the log, if others there imply it.
 pub fn Ledger.knows(self, record: Record) -> Bool {
   match record {
@@ -99,10 +129,11 @@ pub fn Ledger.knows(self, record: Record) -> Bool {
       :gift => @is_gifted(grant.identity, grant.article)
     }
     :sign_in(browser, account) => @is_same_reader(browser, account)
+    :link_use(used) => @has_role(used.identity, used.link, used.role)
   }
 }
 
-// Whether every article, gift and sign-in that `other` knows of is known here too.
+// Whether every article, gift, sign-in, link and place that `other` knows of is known here too.
 pub spec fn Ledger.covers(self, other: Ledger) -> Bool {
   (every a: Identity, b: Identity {
     if other.is_same_reader(a, b) { @is_same_reader(a, b) }
@@ -113,9 +144,13 @@ pub spec fn Ledger.covers(self, other: Ledger) -> Bool {
     and (every identity: Identity, article: Article {
       if other.is_gifted(identity, article) { @is_gifted(identity, article) }
     })
+    and (every identity: Identity, link: LinkName, role: Role {
+      if other.has_role(identity, link, role) { @has_role(identity, link, role) }
+    })
 }
 
-// Whether `who` has just the names, articles and gifts that `a` and `b` had between them `before`.
+// Whether `who` has just the names, articles, gifts, links and places that `a` and `b` had between
+// them `before`.
 pub spec fn Ledger.pools(self, who: Identity, before: Ledger, a: Identity, b: Identity) -> Bool {
   (every name: Identity {
     @is_same_reader(who, name) == (before.is_same_reader(a, name) or before.is_same_reader(b, name))
@@ -126,9 +161,13 @@ pub spec fn Ledger.pools(self, who: Identity, before: Ledger, a: Identity, b: Id
     and (every article: Article {
       @is_gifted(who, article) == (before.is_gifted(a, article) or before.is_gifted(b, article))
     })
+    and (every link: LinkName, role: Role {
+      @has_role(who, link, role)
+        == (before.has_role(a, link, role) or before.has_role(b, link, role))
+    })
 }
 
-// Whether `who` has the same names, articles and gifts in both.
+// Whether `who` has the same names, articles, gifts, links and places in both.
 pub spec fn Ledger.agrees_on(self, who: Identity, other: Ledger) -> Bool {
   @pools(who, other, who, who)
 }
@@ -165,6 +204,7 @@ fn Ledger.append(edit self, record: Record) {
   match record {
     :grant(grant) => @add_grant(grant)
     :sign_in(browser, account) => @add_sign_in(browser, account)
+    :link_use(used) => @add_link_use(used)
   }
 }
 
@@ -185,7 +225,22 @@ fn Ledger.add_sign_in(edit self, browser: Identity, account: Identity) {
     join = @readers.join(browser, account)
     absorbed = @histories.swap_remove(join.absorbed) else History()
     @histories.get_or_insert(join.kept, History()).absorb(absorbed)
+    @givers.follow(join)
+    @guests.follow(join)
   }
 
   @journal.push(:sign_in(browser, account))
+}
+
+fn Ledger.add_link_use(edit self, used: LinkUse) {
+  claim @log() == (old self).log() + [Record.link_use(used)]
+  claim @knows(:link_use(used))
+
+  reader = @readers.leader(used.identity)
+  match used.role {
+    :giver => @givers.add(reader, used.link)
+    :guest => @guests.add(reader, used.link)
+  }
+
+  @journal.push(:link_use(used))
 }

@@ -1,6 +1,6 @@
 import random
 import ./model
-import ./samples { SampleRecord, Story, visitors }
+import ./samples { SampleRecord, Story, link_name, visitors }
 
 fn ledger_of(records: [SampleRecord]) -> Ledger {
   var ledger = Ledger()
@@ -50,5 +50,41 @@ test "ledgers that swap logs both know all that either did" (
     expected = model.credits_used(in_east + in_west, visitor)
     expect east.credits_used(visitor.identity()) == expected
     expect west.credits_used(visitor.identity()) == expected
+  }
+}
+
+test "joined names share the links that they made, and hold one place on a link" {
+  var ledger = ledger_of([
+    :used_link(:signed_in(:ann), 1, :giver),
+    :used_link(:signed_in(:bob), 2, :giver),
+    :used_link(:signed_in(:ann), 3, :guest),
+    :used_link(:signed_in(:bob), 3, :guest),
+    :signed_in(:phone, :ann),
+  ])
+  expect ledger.links_made(Identity("anon-phone")) == 1 and ledger.places_taken(link_name(3)) == 2
+
+  ledger.add(:sign_in(Identity("anon-phone"), Identity("bob")))
+  expect ledger.links_made(Identity("anon-phone")) == 2 and ledger.places_taken(link_name(3)) == 1
+}
+
+test "the counts of links and places match the model, in any order and with repeats" (
+  drawn: List<SampleRecord>,
+  seed: u8,
+) {
+  // With so few links, readers often meet on one.
+  records = drawn.map(sample => {
+    :used_link(visitor, link, role) = sample else return sample
+    SampleRecord.used_link(visitor, link.floor_mod(3), role)
+  })
+
+  var arrivals = records + records, rng = random.new(seed)
+  rng.shuffle(edit arrivals)
+  ledger = ledger_of(arrivals)
+  for link in 0..3 {
+    expect ledger.places_taken(link_name(link)) == model.places_taken(records, link)
+  }
+
+  for visitor in visitors() {
+    expect ledger.links_made(visitor.identity()) == model.links_made(records, visitor)
   }
 }

@@ -33,3 +33,24 @@ pub fn credits_used(records: [SampleRecord], visitor: Visitor) -> Int {
       and not reader.any(each => records.has(:opened(each, story, :gift)))
   })
 }
+
+pub fn links_made(records: [SampleRecord], visitor: Visitor) -> Int {
+  reader = same_reader(records, visitor)
+  var links = Set<Int>()
+  for record in records {
+    if record is :used_link(giver, link, :giver) and reader.has(giver) { links.add(link) }
+  }
+
+  links.size
+}
+
+pub fn places_taken(records: [SampleRecord], link: Int) -> Int {
+  var readers = List<Set<Visitor>>()
+  for record in records {
+    if record is :used_link(guest, used, :guest) and used == link {
+      readers.push_unique(same_reader(records, guest))
+    }
+  }
+
+  readers.size
+}

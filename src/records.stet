@@ -1,16 +1,22 @@
 // What regions tell each other, and what a month's records mean.
+import ./gift_links { LinkName }
 import ./history { Article, Payment }
 import ./readers { Identity }
 
 pub data Grant { identity: Identity, article: Article, payment: Payment }
-pub type Record = grant(Grant) | sign_in(browser: Identity, account: Identity)
+
+// A link's giver made it, and each of its guests took one of its places.
+pub type Role = giver | guest
+pub data LinkUse { identity: Identity, link: LinkName, role: Role }
+
+pub type Record = grant(Grant) | sign_in(browser: Identity, account: Identity) | link_use(LinkUse)
 
 // Whether a chain of sign-ins leads from one identity to the other.
 pub spec fn are_joined(log: [Record], a: Identity, b: Identity) -> Bool {
   last = log.last() else return a == b
   earlier = log[..log.size - 1]
   match last {
-    :grant(_) => are_joined(earlier, a, b)
+    :grant(_) | :link_use(_) => are_joined(earlier, a, b)
     :sign_in(browser, account) => are_joined(earlier, a, b)
       or (are_joined(earlier, a, browser) and are_joined(earlier, b, account))
       or (are_joined(earlier, a, account) and are_joined(earlier, b, browser))
@@ -35,6 +41,21 @@ pub spec fn was_granted(
         and was_granted(earlier, account, article, payment))
       or (are_joined(earlier, identity, account)
         and was_granted(earlier, browser, article, payment))
+    :link_use(_) => false
+  }
+}
+
+// Whether the reader made the link or took a place on it, under any of their identities.
+pub spec fn took_role(log: [Record], identity: Identity, link: LinkName, role: Role) -> Bool {
+  last = log.last() else return false
+  earlier = log[..log.size - 1]
+  took_role(earlier, identity, link, role) or match last {
+    :grant(_) => false
+    :sign_in(browser, account) => (are_joined(earlier, identity, browser)
+        and took_role(earlier, account, link, role))
+      or (are_joined(earlier, identity, account) and took_role(earlier, browser, link, role))
+    :link_use(used) =>
+      used.link == link and used.role == role and are_joined(earlier, identity, used.identity)
   }
 }
 
@@ -43,6 +64,7 @@ pub spec fn follows_from(log: [Record], record: Record) -> Bool {
   match record {
     :grant(grant) => was_granted(log, grant.identity, grant.article, grant.payment)
     :sign_in(browser, account) => are_joined(log, browser, account)
+    :link_use(used) => took_role(log, used.identity, used.link, used.role)
   }
 }
 
@@ -57,6 +79,10 @@ pub proof fn a_longer_log_implies_more(log: [Record], longer: [Record]) {
     if was_granted(log, identity, article, payment) {
       was_granted(longer, identity, article, payment)
     }
+  }
+
+  claim every identity: Identity, link: LinkName, role: Role {
+    if took_role(log, identity, link, role) { took_role(longer, identity, link, role) }
   }
 
   claim every record: Record {

@@ -41,5 +41,9 @@ proof fn knows_what_follows(ledger: Ledger, log: [Record]) {
     if was_granted(log, identity, article, :gift) { ledger.is_gifted(identity, article) }
   }
 
+  claim every identity: Identity, link: LinkName, role: Role {
+    if took_role(log, identity, link, role) { ledger.has_role(identity, link, role) }
+  }
+
   if log.size > 0 { knows_what_follows(ledger, log[..log.size - 1]) }
 }
