@@ -11,7 +11,12 @@ const january: Month = 2027 * 12
 const allowance = 2
 
 fn new_cluster(seed: u64) -> Cluster {
-  Cluster(Policy { allowance, gift_key: "the newspaper's key" }, 3, january, seed)
+  Cluster(
+    Policy { allowance, gifts: 2, places: 2, gift_key: "the newspaper's key" },
+    3,
+    january,
+    seed,
+  )
 }
 
 test "a record is passed on by a region that heard it, after its own has crashed" {

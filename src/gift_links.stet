@@ -2,17 +2,29 @@
 // never heard of, even in a split.
 import sha256
 import ./history { Article }
+import ./months { Month }
+import ./readers { Identity }
 
 pub type GiftKey = Text where it.size >= 16  // The signature needs a key this long.
 pub type LinkName = distinct Text
-pub data GiftLink { signature: [u8; 32] }
 
-pub fn sign(key: GiftKey, article: Article) -> GiftLink {
-  GiftLink { signature: sha256.sign(key, Text(article)).to_send() }
+// What a reader's link says about itself. The newspaper's own links have no terms, and no limits.
+pub data Terms { name: LinkName, giver: Identity, month: Month }
+
+pub data GiftLink { terms: Terms?, signature: [u8; 32] }
+
+// The sizes keep two different links from having the same text.
+fn signed_text(article: Article, terms: Terms?) -> Text {
+  Terms { name, giver, month } = terms else return "shared {article}"
+  "given {month} {Text(name).size} {Text(giver).size} {name} {giver} {article}"
+}
+
+pub fn sign(key: GiftKey, article: Article, take terms: Terms? = none) -> GiftLink {
+  GiftLink { signature: sha256.sign(key, signed_text(article, terms)).to_send(), terms }
 }
 
 pub fn GiftLink.opens(self, key: GiftKey, article: Article) -> Bool {
-  sha256.verify(key, Text(article), @signature)
+  sha256.verify(key, signed_text(article, @terms), @signature)
 }
 
 test "a link opens its own article, under the paper's own key" {
@@ -34,5 +46,20 @@ test "a link opens no article whose name is nearly its own" (name: Text) {
 test "a link with any byte changed opens nothing" {
   var link = sign("the newspaper's key", Article("tides"))
   link.signature[each(0..32)] ^= 1
+  expect not link.opens("the newspaper's key", Article("tides"))
+}
+
+test "a reader's link opens nothing once its terms are changed or removed" {
+  terms = Terms { name: LinkName("pass"), giver: Identity("ann b"), month: 5 }
+  var link = sign("the newspaper's key", Article("tides"), terms)
+  expect link.opens("the newspaper's key", Article("tides"))
+
+  link.terms = each(
+    some(Terms { ..terms, name: LinkName("spare") }),
+    some(Terms { ..terms, giver: Identity("bob") }),
+    some(Terms { ..terms, month: 6 }),
+    some(Terms { ..terms, name: LinkName("pass ann"), giver: Identity("b") }),
+    none,
+  )
   expect not link.opens("the newspaper's key", Article("tides"))
 }

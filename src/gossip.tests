@@ -6,7 +6,7 @@ const january: Month = 2027 * 12
 const ann = Identity("ann")
 
 fn new_node() -> Node {
-  Node(Policy { allowance: 3, gift_key: "the newspaper's key" }, january)
+  Node(Policy { allowance: 3, gifts: 2, places: 2, gift_key: "the newspaper's key" }, january)
 }
 
 fn read_as_ann(edit node: Node, article: Str) {

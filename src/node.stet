@@ -2,18 +2,23 @@
 part proofs/answers
 
 import ./access { Verdict }
-import ./gift_links { GiftKey, GiftLink }
+import ./gift_links { GiftKey, GiftLink, LinkName, Terms }
 import ./history { Article }
 import ./ledger { Ledger, a_pool_is_charged_together, ledgers_agree, only_a_gift_frees_a_credit }
 import ./months { Month }
-import ./readers { Identity }
-import ./records { Grant, Record, a_longer_log_implies_more, follows_from }
+import ./readers { Identity, is_browser }
+import ./records { Grant, LinkUse, Record, a_longer_log_implies_more, follows_from }
 
 // Last month is kept for the sake of regions whose clocks are behind.
 pub const past_months_kept = 1
 
 // The same in every region.
-pub data Policy { allowance: Size, gift_key: GiftKey }
+pub data Policy {
+  allowance: Size,
+  gifts: Size,   // A reader may make this many links a month.
+  places: Size,  // Each of those links has this many places a month.
+  gift_key: GiftKey,
+}
 
 pub data Request {
   identity: Identity,
@@ -21,6 +26,11 @@ pub data Request {
   link: GiftLink? = none,
   account: Identity? = none,  // A browser that's signed in says so with every request.
 }
+
+// A reader asks for a link to give away.
+pub data Offer { identity: Identity, article: Article, name: LinkName, account: Identity? = none }
+
+pub type OfferOutcome = made(GiftLink) | not_signed_in | not_opened | refused
 
 // Each month has its own ledger, and only the current one decides anything.
 pub type Node {
@@ -245,6 +255,24 @@ fn Node.answer(edit self, request: Request) -> Verdict {
   }
 
   verdict
+}
+
+// A signed-in browser is first joined to its account, as for a read, and gives in its name.
+pub fn Node.give(edit self, offer: Offer) -> OfferOutcome {
+  if offer.account is some(account) {
+    @sign_in(offer.identity, account)
+  } else if is_browser(offer.identity) {
+    return :not_signed_in
+  }
+
+  giver = offer.account else offer.identity
+  edit ledger = @ledgers[@month]
+  if not ledger.can_read(giver, offer.article) { return :not_opened }
+  if ledger.links_made(giver) >= @policy.gifts { return :refused }
+
+  ledger.add(:link_use(LinkUse { identity: giver, link: offer.name, role: :giver }))
+  terms = Terms { name: offer.name, giver, month: @month }
+  :made(gift_links.sign(@policy.gift_key, offer.article, terms))
 }
 
 pub fn Node.sign_in(edit self, browser: Identity, account: Identity) {

@@ -1,7 +1,7 @@
 const january: Month = 2027 * 12
 
 fn new_node() -> Node {
-  Node(Policy { allowance: 2, gift_key: "the newspaper's key" }, january)
+  Node(Policy { allowance: 2, gifts: 2, places: 2, gift_key: "the newspaper's key" }, january)
 }
 
 fn Node.read(edit self, identity: Str, article: Str, link: GiftLink? = none) -> Verdict {
@@ -157,4 +157,41 @@ test "a restart keeps the month, and every grant, gift and sign-in" {
   expect restarted == node
   for article in ["tides", "vote"] { expect restarted.read("ann", article) == :reopened }
   expect restarted.credits_left(Identity("ann")) == 1
+}
+
+fn Node.give_tides(edit self, identity: Str, name: Str, account: Identity? = none) -> OfferOutcome {
+  @give(Offer {
+    identity: Identity(identity),
+    article: Article("tides"),
+    name: LinkName(name),
+    account,
+  })
+}
+
+test "a reader makes so many links a month, to articles that they have, for no credit" {
+  var node = new_node()
+  for month in january..january + 2 {
+    node.set_clock(month)
+    expect node.give_tides("ann", "early-{month}") == :not_opened
+    _ = node.read("ann", "tides")
+    for name in ["pass", "spare"] { expect node.give_tides("ann", "{name}-{month}") is :made(_) }
+    expect node.give_tides("ann", "third-{month}") == :refused
+    expect node.credits_left(Identity("ann")) == 1
+  }
+}
+
+test "a browser gives only when it's signed in, and then in its account's name" {
+  var node = new_node()
+  _ = node.read("anon-1", "tides")
+  expect node.give_tides(each("anon-1", "anon-2"), "stray") == :not_signed_in
+
+  :made(link) = node.give_tides("anon-1", "pass", Identity("ann")) else panic("it wasn't made")
+  expect link.terms == Terms { name: LinkName("pass"), giver: Identity("ann"), month: january }
+  expect node.current().links_made(Identity("ann")) == 1
+}
+
+test "a browser's join stands even if no link is made" {
+  var node = new_node()
+  expect node.give_tides("anon-1", "pass", Identity("ann")) == :not_opened
+  expect node.current().journal.since(0) == [:sign_in(Identity("anon-1"), Identity("ann"))]
 }

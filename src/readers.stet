@@ -4,6 +4,8 @@
 // An anonymous browser, or an account.
 pub type Identity = distinct Text
 
+pub fn is_browser(identity: Identity) -> Bool { Text(identity).starts_with("anon-") }
+
 // An identity that has never been joined is its own leader, and isn't stored.
 pub type Readers {
   leaders: Map<Identity, Identity> = Map(),

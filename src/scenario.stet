@@ -2,11 +2,13 @@
 import ./history { Article }
 import ./months { Month }
 import ./network { Faults, Percent, Region, Ticks }
-import ./readers { Identity }
+import ./readers { Identity, is_browser }
 
 pub data Scenario {
   regions: List<Text> = [],
   allowance: Size = 3,
+  gifts: Size = 2,
+  places: Size = 3,
   seed: u64 = 1,
   start: Month = 2027 * 12,
   steps: List<Step> = [],
@@ -53,7 +55,7 @@ fn Parser.add_line(edit self, line: Str) {
 
   if @scenario.regions.is_empty() {
     @scenario.regions = parse_regions(words)
-  } else if words[0] is "allowance" | "seed" | "start" {
+  } else if words[0] is "allowance" | "gifts" | "places" | "seed" | "start" {
     @set_up(words)
   } else {
     step = @parse_step(words)
@@ -83,6 +85,8 @@ fn Parser.set_up(edit self, words: [Str]) {
 
   match words {
     ["allowance", count] => @scenario.allowance = parse_count(count)
+    ["gifts", count] => @scenario.gifts = parse_count(count)
+    ["places", count] => @scenario.places = parse_count(count)
     ["seed", seed] => @scenario.seed = seed.to_u64() else fail not_a("a seed", seed)
     ["start", month] => @scenario.start = parse_month(month)
     else => fail misused(words[0])
@@ -112,7 +116,7 @@ fn Parser.parse_step(edit self, words: [Str]) -> Step {
       :share(@region(region), link_name, Article(article))
     }
     ["sign-in", region, browser, account] => {
-      if not is_anonymous(browser) or is_anonymous(account) {
+      if not is_browser(Identity(browser)) or is_browser(Identity(account)) {
         fail Mistake { problem: "a browser's name begins with anon-, and an account's doesn't" }
       }
 
@@ -131,8 +135,6 @@ fn Parser.parse_step(edit self, words: [Str]) -> Step {
     else => fail misused(words[0])
   }
 }
-
-fn is_anonymous(name: Str) -> Bool { name.starts_with("anon-") }
 
 fn Parser.region(self, name: Str) -> Region {
   @scenario.regions.find(name) else fail not_a("a region", name)
@@ -213,6 +215,8 @@ fn misused(command: Str) -> Mistake {
 
 table usage(command: Str) -> Str? {
   "allowance" => "allowance COUNT"
+  "gifts"     => "gifts COUNT"
+  "places"    => "places COUNT"
   "seed"      => "seed NUMBER"
   "start"     => "start YYYY-MM"
   "read"      => "read REGION READER ARTICLE [via LINK]"

@@ -12,6 +12,17 @@ test "the setup has defaults, and comments and blank lines are skipped" {
     == Scenario { regions: ["east"], allowance: 0, seed: 9, start: 2030 * 12 + 1 }
 }
 
+test "the limits on giving are set as the allowance is" {
+  expect parse("regions east") is Scenario { gifts: 2, places: 3, .. }
+  expect parse("regions east\ngifts 0\nplaces 4294967295")
+    is Scenario { gifts: 0, places: 4294967295, .. }
+
+  setting = each("gifts", "places")
+  expect problem(setting) == "2: expected: {setting} COUNT"
+  expect problem("{setting} 4294967296") == "2: 4294967296 isn't a number from 0 to 4294967295"
+  expect problem("heal\n{setting} 2") == "3: {setting} has to come before the first step"
+}
+
 test "each kind of step" {
   (ann, tides) = (Identity("ann"), Article("tides"))
   expect parse("regions east west\nshare west pass tides\nread east ann tides via pass").steps == [

@@ -25,7 +25,13 @@ type Simulation {
 }
 
 fn Simulation.new(scenario: Scenario) -> Simulation {
-  policy = Policy { allowance: scenario.allowance, gift_key }
+  policy = Policy {
+    allowance: scenario.allowance,
+    gifts: scenario.gifts,
+    places: scenario.places,
+    gift_key,
+  }
+
   Simulation {
     cluster: Cluster(policy, scenario.regions.size, scenario.start, scenario.seed),
     audit: Audit(scenario.allowance),
