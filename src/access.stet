@@ -1,7 +1,13 @@
 // The rule that decides one request, from what one ledger knows.
+import ./gift_links { LinkName, Terms }
 import ./history { Article, Payment }
 import ./ledger { Ledger }
+import ./months { Month }
 import ./readers { Identity }
+import ./records { Grant, LinkUse }
+
+// A reader's link lasts for its own month and the next.
+const link_months = 2
 
 pub type Verdict = charged | reopened | gifted | refused
 
@@ -14,14 +20,44 @@ pub fn Verdict.payment(self) -> Payment? {
   }
 }
 
+pub type LinkProblem = invalid | expired | own | full
+
+// A link that works names the one on which the reader takes a place, if they need one.
+pub type LinkStatus = absent | ignored(LinkProblem) | works(place: LinkName?)
+
+pub data Answer { verdict: Verdict, link: LinkStatus }
+
+// Judges a link whose signature is good. The ledger is that of `month`.
+pub fn judge_link(
+  ledger: Ledger,
+  month: Month,
+  places: Size,
+  identity: Identity,
+  article: Article,
+  terms: Terms?,
+) -> LinkStatus {
+  given = terms else return :works(none)
+  if month >= given.month + link_months {
+    :ignored(:expired)
+  } else if ledger.is_same_reader(identity, given.giver) {
+    :ignored(:own)
+  } else if ledger.is_gifted(identity, article) {
+    :works(none)
+  } else if ledger.places_taken(given.name) < places {
+    :works(given.name)
+  } else {
+    :ignored(:full)
+  }
+}
+
 pub fn decide(
   ledger: Ledger,
   allowance: Size,
   identity: Identity,
   article: Article,
-  is_gift: Bool,
+  link: LinkStatus,
 ) -> Verdict {
-  if is_gift {
+  if link is :works(_) {
     :gifted
   } else if ledger.can_read(identity, article) {
     :reopened
@@ -29,6 +65,16 @@ pub fn decide(
     :charged
   } else {
     :refused
+  }
+}
+
+pub fn write_down(edit ledger: Ledger, identity: Identity, article: Article, answer: Answer) {
+  if answer.verdict.payment() is some(payment) {
+    ledger.add(:grant(Grant { identity, article, payment }))
+  }
+
+  if answer.link is :works(some(link)) {
+    ledger.add(:link_use(LinkUse { identity, link, role: :guest }))
   }
 }
 

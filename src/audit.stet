@@ -1,19 +1,21 @@
 // Measures what answering locally costs, by comparing each decision with that of an observer who
 // hears of everything at once. No node can see the observer.
-import ./access { Verdict }
+import ./access { Answer }
+import ./gift_links { LinkName, Terms }
 import ./history { Article }
 import ./ledger { Ledger }
 import ./months { Month }
 import ./network { Region }
 import ./readers { Identity }
-import ./records { Grant, Record, was_granted }
+import ./records { Grant, LinkUse, Record, are_joined, was_granted }
 
 pub data Decision {
   region: Region,
   month: Month,
   identity: Identity,
   article: Article,
-  verdict: Verdict,
+  terms: Terms?,  // Those of the request's link, if a reader gave it.
+  answer: Answer,
   is_during_split: Bool,
 }
 
@@ -21,17 +23,18 @@ pub type Finding = extra | needless_refusal
 
 pub type Audit {
   allowance: Size,
+  places: Size,
   ledgers: Map<Month, Ledger> = Map(),
   pub readonly extras: List<Decision> = [],
   pub readonly needless_refusals: Int = 0,
 }
-  claim every method { @allowance == old @allowance }
+  claim every method { @allowance == old @allowance and @places == old @places }
 
-pub fn Audit.new(allowance: Size) -> Audit {
-  claim result.allowance == allowance and result.ledgers.is_empty()
+pub fn Audit.new(allowance: Size, places: Size) -> Audit {
+  claim result.allowance == allowance and result.places == places and result.ledgers.is_empty()
   claim result.extras.is_empty() and result.needless_refusals == 0
 
-  Audit { allowance }
+  Audit { allowance, places }
 }
 
 spec fn Audit.log(self, month: Month) -> [Record] {
@@ -42,11 +45,40 @@ spec fn Audit.credits_used(self, month: Month, identity: Identity) -> Int {
   if @ledgers.get(month) is some(ledger) { ledger.credits_used(identity) } else { 0 }
 }
 
-// Whether the observer now knows of this record, and of nothing else that's new.
-spec fn Audit.has_learned_only(self, month: Month, record: Record, before: Audit) -> Bool {
+spec fn Audit.places_taken(self, month: Month, link: LinkName) -> Int {
+  if @ledgers.get(month) is some(ledger) { ledger.places_taken(link) } else { 0 }
+}
+
+// Whether the request's link works, by all the records so far.
+spec fn Audit.honors_link(self, decision: Decision) -> Bool {
+  if decision.answer.link is :absent | :ignored(:invalid) { return false }
+  terms = decision.terms else return true
+  log = @log(decision.month)
+  decision.month - terms.month < 2
+    and not are_joined(log, decision.identity, terms.giver)
+    and (was_granted(log, decision.identity, decision.article, :gift)
+      or @places_taken(decision.month, terms.name) < @places)
+}
+
+// The grant that the region made and the place that it gave out, if it did.
+spec fn Decision.records(self) -> [Record] {
+  grants: [Record] = if @answer.verdict.payment() is some(payment) {
+    [:grant(Grant { identity: @identity, article: @article, payment })]
+  } else {
+    []
+  }
+
+  :works(some(link)) = @answer.link else return grants
+  grants + [Record.link_use(LinkUse { identity: @identity, link, role: :guest })]
+}
+
+// Whether the observer now knows of these records, and of nothing else that's new.
+spec fn Audit.has_learned_only(self, month: Month, records: [Record], before: Audit) -> Bool {
   @ledgers.get(month) is some(ledger)
-    and ledger.knows(record)
-    and (ledger.log() == before.log(month) or ledger.log() == before.log(month) + [record])
+    and (every record in records { ledger.knows(record) })
+    and before.log(month).is_prefix_of(ledger.log())
+    and ledger.log().size <= before.log(month).size + records.size
+    and (every record in ledger.log()[before.log(month).size..] { records.has(record) })
     and (every other: Month { other == month or @log(other) == before.log(other) })
 }
 
@@ -54,38 +86,39 @@ spec fn Audit.has_learned_only(self, month: Month, record: Record, before: Audit
 pub fn Audit.see_decision(edit self, decision: Decision) -> Finding? {
   spec month = decision.month
   spec used_before = (old self).credits_used(month, decision.identity)
-  spec was_entitled = decision.verdict == :gifted
+  spec link_works = (old self).honors_link(decision)
+  spec was_entitled = link_works
     or was_granted((old self).log(month), decision.identity, decision.article, :credit)
     or used_before < old @allowance
 
-  claim (result == :extra) == (decision.verdict != :refused and not was_entitled)
-  claim (result == :needless_refusal) == (decision.verdict == :refused and was_entitled)
+  claim (result == :extra) == (decision.answer.verdict != :refused and not was_entitled)
+  claim (result == :needless_refusal) == (decision.answer.verdict == :refused and was_entitled)
   claim @extras == if result == :extra { old @extras + [decision] } else { old @extras }
   claim @needless_refusals
     == old @needless_refusals + if result == :needless_refusal { 1 } else { 0 }
 
-  // No read takes a reader beyond the allowance without being counted.
-  claim result == :extra or @credits_used(month, decision.identity) <= max(used_before, @allowance)
+  // No read takes a reader beyond the allowance without being counted, unless the region charged
+  // for what would have been a gift.
+  claim result == :extra
+    or @credits_used(month, decision.identity) <= max(used_before, @allowance)
+    or (decision.answer.verdict == :charged and link_works)
 
-  claim if decision.verdict.payment() is some(payment) {
-    @has_learned_only(
-      month,
-      :grant(Grant { identity: decision.identity, article: decision.article, payment }),
-      old self,
-    )
-  } else {
-    every each: Month { @log(each) == (old self).log(each) }
+  claim @has_learned_only(month, decision.records(), old self)
+
+  Decision { identity, article, answer, .. } = decision
+  edit ledger = @ledgers.get_or_insert(decision.month, Ledger())
+  link = match answer.link {
+    :absent | :ignored(:invalid) => answer.link
+    else => access.judge_link(ledger, decision.month, @places, identity, article, decision.terms)
   }
 
-  Decision { identity, article, verdict, .. } = decision
-  edit ledger = @ledgers.get_or_insert(decision.month, Ledger())
-  informed = access.decide(ledger, @allowance, identity, article, is_gift: verdict == :gifted)
-  if verdict.payment() is some(payment) { ledger.add(:grant(Grant { identity, article, payment })) }
+  informed = access.decide(ledger, @allowance, identity, article, link)
+  access.write_down(edit ledger, identity, article, answer)
 
-  if verdict != :refused and informed == :refused {
+  if answer.verdict != :refused and informed == :refused {
     @extras.push(decision)
     :extra
-  } else if verdict == :refused and informed != :refused {
+  } else if answer.verdict == :refused and informed != :refused {
     @needless_refusals += 1
     :needless_refusal
   } else {
@@ -94,7 +127,7 @@ pub fn Audit.see_decision(edit self, decision: Decision) -> Finding? {
 }
 
 pub fn Audit.see_sign_in(edit self, month: Month, browser: Identity, account: Identity) {
-  claim @has_learned_only(month, :sign_in(browser, account), old self)
+  claim @has_learned_only(month, [:sign_in(browser, account)], old self)
   claim identical(self, Audit { ..old self, ledgers: @ledgers })
 
   @ledgers.get_or_insert(month, Ledger()).add(:sign_in(browser, account))

@@ -1,7 +1,7 @@
 // Several nodes on a simulated network, each of which can crash.
 part proofs/no_gaps, proofs/settling
 
-import ./access { Verdict }
+import ./access { Answer }
 import ./gossip { Message, Progress }
 import ./months { Month }
 import ./network { Envelope, Faults, Network, Region }
@@ -118,33 +118,33 @@ pub fn Cluster.kept_months(self, region: Region) -> List<Month> {
 }
 
 // Returns none while the region is down.
-pub fn Cluster.open(edit self, region: Region, request: Request) -> Verdict? {
+pub fn Cluster.open(edit self, region: Region, request: Request) -> Answer? {
   // A region that's up always answers, and never needs the network.
   claim (result is not none) == (old @machines[region] is :up(_))
   claim identical(@network, old @network)
 
   // An article that's opened is written down, and one that's written down is never refused.
   claim if result is some(answer) {
-    @machines[region].has_granted(request) == (answer != :refused)
-      and if (old @machines[region]).has_granted(request) { answer != :refused }
+    @machines[region].has_granted(request) == (answer.verdict != :refused)
+      and if (old @machines[region]).has_granted(request) { answer.verdict != :refused }
   }
 
   // A browser's join is written down too, and it never pays for what its account has there.
   claim if result is some(answer) and request.account is some(account) {
     are_joined(@machines[region].log(@machines[region].month()), request.identity, account)
       and if (old @machines[region]).has_granted(Request { ..request, identity: account }) {
-        answer == :reopened or answer == :gifted
+        answer.verdict == :reopened or answer.verdict == :gifted
       }
   }
 
-  verdict = if edit @machines[region] is :up(running) {
+  reply = if edit @machines[region] is :up(running) {
     some(running.node.open(request))
   } else {
     none
   }
 
   proof growth_opens_no_gap(old @machines, @machines)
-  verdict
+  reply
 }
 
 // Returns none while the region is down.

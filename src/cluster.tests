@@ -87,7 +87,7 @@ fn Witness.read(
   }
 
   left_before = joined.credits_left(visitor.identity())
-  verdict = cluster.open(region, request) else panic("a region that's up always answers")
+  verdict = cluster.open(region, request)?.verdict else panic("a region that's up always answers")
   node = cluster.running(region)
   left_after = node.credits_left(visitor.identity())
 

@@ -121,6 +121,13 @@ pub fn Ledger.links_made(self, identity: Identity) -> Size {
 
 pub fn Ledger.places_taken(self, link: LinkName) -> Size { @guests.reader_count(link) }
 
+// The places that would be taken, if the two were one reader.
+pub spec fn Ledger.places_if_joined(self, link: LinkName, a: Identity, b: Identity) -> Int {
+  frees_one =
+    not @is_same_reader(a, b) and @has_role(a, link, :guest) and @has_role(b, link, :guest)
+  @places_taken(link) - if frees_one { 1 } else { 0 }
+}
+
 // Whether the record would add nothing. It needn't be in the log, if others there imply it.
 pub fn Ledger.knows(self, record: Record) -> Bool {
   match record {

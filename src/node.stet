@@ -1,13 +1,13 @@
 // The rules that one region's paywall follows. A node never waits for another.
 part proofs/answers
 
-import ./access { Verdict }
+import ./access { Answer, LinkStatus }
 import ./gift_links { GiftKey, GiftLink, LinkName, Terms }
 import ./history { Article }
 import ./ledger { Ledger, a_pool_is_charged_together, ledgers_agree, only_a_gift_frees_a_credit }
 import ./months { Month }
 import ./readers { Identity, is_browser }
-import ./records { Grant, LinkUse, Record, a_longer_log_implies_more, follows_from }
+import ./records { LinkUse, Record, a_longer_log_implies_more, follows_from }
 
 // Last month is kept for the sake of regions whose clocks are behind.
 pub const past_months_kept = 1
@@ -92,8 +92,31 @@ pub fn Node.make_gift_link(self, article: Article) -> GiftLink {
 }
 
 // A request whose link is for another article, or is forged, is an ordinary one.
-pub fn Policy.is_gift(self, request: Request) -> Bool {
-  request.link is some(link) and link.opens(@gift_key, request.article)
+fn Node.judge_link(self, request: Request) -> LinkStatus {
+  link = request.link else return :absent
+  if not link.opens(@policy.gift_key, request.article) { return :ignored(:invalid) }
+  access.judge_link(
+    @current(),
+    @month,
+    @policy.places,
+    request.identity,
+    request.article,
+    link.terms,
+  )
+}
+
+// Whether the request's link would work, once its reader was joined to `account`.
+spec fn Node.honors_link(self, request: Request, account: Identity) -> Bool {
+  link = request.link else return false
+  ledger = @ledgers[@month]
+  link.opens(@policy.gift_key, request.article)
+    and if link.terms is some(terms) {
+      @month - terms.month < 2
+        and not ledger.is_either(terms.giver, request.identity, account)
+        and (ledger.is_gifted(request.identity, request.article)
+          or ledger.is_gifted(account, request.article)
+          or ledger.places_if_joined(terms.name, request.identity, account) < @policy.places)
+    }
 }
 
 // Whether every month but `month` is exactly as it was.
@@ -104,32 +127,33 @@ spec fn Node.changed_only(self, month: Month, before: Map<Month, Ledger>) -> Boo
 }
 
 // A signed-in browser is first joined to its account, whatever the verdict then is.
-pub fn Node.open(edit self, request: Request) -> Verdict {
+pub fn Node.open(edit self, request: Request) -> Answer {
+  spec verdict = result.verdict
   spec before = old @ledgers[@month]
   spec identity = request.identity
   spec article = request.article
   spec account = request.account else identity  // Anyone else is joined only to themselves.
-  spec has_valid_link = request.link is some(link) and link.opens(old @policy.gift_key, article)
+  spec link_works = (old self).honors_link(request, account)
   spec is_new = not before.can_read(identity, article) and not before.can_read(account, article)
   spec used_before = before.charged_together(identity, account).size()
 
   // Only a new article is refused, and only when there's no gift and no credit.
-  claim (result == :refused)
-    == (not has_valid_link and is_new and used_before >= old @policy.allowance)
-  claim (result == :gifted) == has_valid_link
-  claim (result == :charged) == (result != :refused and result != :gifted and is_new)
-  claim if result != :refused { @current().can_read(identity, article) }
-  claim if result == :gifted { @current().is_gifted(identity, article) }
-  claim if result == :charged { @current().charged(identity).has(article) }
-  claim if (result == :refused or result == :reopened)
+  claim (verdict == :refused)
+    == (not link_works and is_new and used_before >= old @policy.allowance)
+  claim (verdict == :gifted) == link_works
+  claim (verdict == :charged) == (verdict != :refused and verdict != :gifted and is_new)
+  claim if verdict != :refused { @current().can_read(identity, article) }
+  claim if verdict == :gifted { @current().is_gifted(identity, article) }
+  claim if verdict == :charged { @current().charged(identity).has(article) }
+  claim if (verdict == :refused or verdict == :reopened)
       and before.is_same_reader(identity, account) {
     identical(@current(), before)
   }
 
   // A browser never pays for what its account has, or spends a credit that its account lacks. An
   // account that had none left can only get one back by a gift that the browser has had.
-  claim if before.can_read(account, article) { result == :reopened or result == :gifted }
-  claim if result == :charged and before.credits_used(account) >= old @policy.allowance {
+  claim if before.can_read(account, article) { verdict == :reopened or verdict == :gifted }
+  claim if verdict == :charged and before.credits_used(account) >= old @policy.allowance {
     any what in before.charged(account) { before.is_gifted(identity, what) }
   }
 
@@ -139,7 +163,7 @@ pub fn Node.open(edit self, request: Request) -> Verdict {
     if @current().charged(who).has(what) and not before.charged(who).has(what) {
       before.is_either(who, identity, account)
         and (before.charged_together(identity, account).has(what)
-          or (result == :charged and what == article))
+          or (verdict == :charged and what == article))
     }
   }
 
@@ -156,7 +180,7 @@ pub fn Node.open(edit self, request: Request) -> Verdict {
       before.is_either(who, identity, account)
         and (before.can_read(identity, what)
           or before.can_read(account, what)
-          or (result != :refused and what == article))
+          or (verdict != :refused and what == article))
     }
   }
 
@@ -165,12 +189,12 @@ pub fn Node.open(edit self, request: Request) -> Verdict {
       before.is_either(who, identity, account)
         and (before.is_gifted(identity, what)
           or before.is_gifted(account, what)
-          or (result == :gifted and what == article))
+          or (verdict == :gifted and what == article))
     }
   }
 
   // A request costs one credit at most, and never one that the reader doesn't have.
-  claim if result == :charged {
+  claim if verdict == :charged {
     @current().credits_used(identity) == used_before + 1
       and @current().credits_used(identity) <= @policy.allowance
   } else {
@@ -193,30 +217,31 @@ pub fn Node.open(edit self, request: Request) -> Verdict {
 }
 
 // Decides from the histories as they're joined now.
-fn Node.answer(edit self, request: Request) -> Verdict {
+fn Node.answer(edit self, request: Request) -> Answer {
+  spec verdict = result.verdict
   spec before = old @ledgers[@month]
   spec identity = request.identity
   spec article = request.article
-  spec has_valid_link = request.link is some(link) and link.opens(old @policy.gift_key, article)
+  spec link_works = (old self).honors_link(request, identity)
 
   // Only a new article is refused, and only when there's no gift and no credit.
-  claim (result == :refused)
-    == (not has_valid_link
+  claim (verdict == :refused)
+    == (not link_works
       and not before.can_read(identity, article)
       and before.credits_used(identity) >= old @policy.allowance)
-  claim (result == :gifted) == has_valid_link
-  claim (result == :charged)
-    == (result != :refused and result != :gifted and not before.can_read(identity, article))
-  claim if result == :refused or result == :reopened { identical(@current(), before) }
-  claim if result != :refused { @current().can_read(identity, article) }
-  claim if result == :gifted { @current().is_gifted(identity, article) }
-  claim if result == :charged { @current().charged(identity).has(article) }
+  claim (verdict == :gifted) == link_works
+  claim (verdict == :charged)
+    == (verdict != :refused and verdict != :gifted and not before.can_read(identity, article))
+  claim if verdict == :refused or verdict == :reopened { identical(@current(), before) }
+  claim if verdict != :refused { @current().can_read(identity, article) }
+  claim if verdict == :gifted { @current().is_gifted(identity, article) }
+  claim if verdict == :charged { @current().charged(identity).has(article) }
 
   // Nobody loses an article, and the only new charge is one that the verdict admits to.
   claim @month == old @month and @current().covers(before)
   claim every who: Identity, what: Article {
     if @current().charged(who).has(what) and not before.charged(who).has(what) {
-      result == :charged and what == article and before.is_same_reader(who, identity)
+      verdict == :charged and what == article and before.is_same_reader(who, identity)
     }
   }
 
@@ -227,18 +252,18 @@ fn Node.answer(edit self, request: Request) -> Verdict {
 
   claim every who: Identity, what: Article {
     if @current().can_read(who, what) and not before.can_read(who, what) {
-      result != :refused and what == article and before.is_same_reader(who, identity)
+      verdict != :refused and what == article and before.is_same_reader(who, identity)
     }
   }
 
   claim every who: Identity, what: Article {
     if @current().is_gifted(who, what) and not before.is_gifted(who, what) {
-      result == :gifted and what == article and before.is_same_reader(who, identity)
+      verdict == :gifted and what == article and before.is_same_reader(who, identity)
     }
   }
 
   // A request costs one credit at most, and never one that the reader doesn't have.
-  claim if result == :charged {
+  claim if verdict == :charged {
     @current().credits_used(identity) == before.credits_used(identity) + 1
       and @current().credits_used(identity) <= @policy.allowance
   } else {
@@ -247,14 +272,15 @@ fn Node.answer(edit self, request: Request) -> Verdict {
 
   claim @changed_only(@month, old @ledgers)
 
-  is_gift = @policy.is_gift(request)
+  link = @judge_link(request)
   edit ledger = @ledgers[@month]
-  verdict = access.decide(ledger, @policy.allowance, request.identity, request.article, is_gift)
-  if verdict.payment() is some(payment) {
-    ledger.add(:grant(Grant { identity: request.identity, article: request.article, payment }))
+  answer = Answer {
+    verdict: access.decide(ledger, @policy.allowance, request.identity, request.article, link),
+    link,
   }
 
-  verdict
+  access.write_down(edit ledger, request.identity, request.article, answer)
+  answer
 }
 
 // A signed-in browser is first joined to its account, as for a read, and gives in its name.

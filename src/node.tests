@@ -1,3 +1,6 @@
+import ./access { Verdict }
+import ./records { Grant }
+
 const january: Month = 2027 * 12
 
 fn new_node() -> Node {
@@ -5,7 +8,7 @@ fn new_node() -> Node {
 }
 
 fn Node.read(edit self, identity: Str, article: Str, link: GiftLink? = none) -> Verdict {
-  @open(Request { identity: Identity(identity), article: Article(article), link })
+  @open(Request { identity: Identity(identity), article: Article(article), link }).verdict
 }
 
 test "a reader gets their allowance, and can reopen those articles after it's gone" {
@@ -64,7 +67,7 @@ fn Node.read_as_ann(edit self, browser: Str, article: Str, link: GiftLink? = non
     article: Article(article),
     link,
     account: Identity("ann"),
-  })
+  }).verdict
 }
 
 test "a signed-in browser shares its account's allowance, at a node that saw no sign-in" {
@@ -194,4 +197,62 @@ test "a browser's join stands even if no link is made" {
   var node = new_node()
   expect node.give_tides("anon-1", "pass", Identity("ann")) == :not_opened
   expect node.current().journal.since(0) == [:sign_in(Identity("anon-1"), Identity("ann"))]
+}
+
+// It's made at a node that no other has heard from.
+fn link_from_ann(name: Str, month: Month = january) -> GiftLink {
+  var node = new_node()
+  node.set_clock(month)
+  _ = node.read("ann", "tides")
+  :made(link) = node.give_tides("ann", name) else panic("it wasn't made")
+  link
+}
+
+fn Node.follow(edit self, identity: Str, link: GiftLink) -> Answer {
+  @open(Request { identity: Identity(identity), article: Article("tides"), link })
+}
+
+test "a link has so many places each month, and a join frees one" {
+  var node = new_node()
+  link = link_from_ann("pass")
+  for month in january..january + 2 {
+    node.set_clock(month)
+    for reader in ["bob", "anon-1"] { expect node.read(reader, "tides", link) == :gifted }
+    expect node.follow("cleo", link) == Answer { verdict: :charged, link: :ignored(:full) }
+
+    node.sign_in(Identity("anon-1"), Identity("bob"))
+    expect node.follow("cleo", link) == Answer { verdict: :gifted, link: :works(LinkName("pass")) }
+    expect node.credits_left(Identity("cleo")) == 2
+  }
+}
+
+test "a reader who has the gift takes no place, even on another link or a full one" {
+  var node = new_node()
+  for reader in ["bob", "cleo"] { _ = node.follow(reader, link_from_ann("pass")) }
+
+  before = copy node
+  expect node.follow("bob", link_from_ann(each("pass", "spare")))
+    == Answer { verdict: :gifted, link: :works(none) }
+  expect node == before
+}
+
+test "a giver's own link returns no credit, under any of their names" {
+  var node = new_node()
+  link = link_from_ann("pass")
+  expect node.follow("ann", link) == Answer { verdict: :charged, link: :ignored(:own) }
+  expect node.read_as_ann("anon-1", "tides", link) == :reopened
+  expect node.credits_left(Identity("ann")) == 1
+}
+
+test "a link works in any month up to the one after its own, and has then expired for everyone" {
+  var node = new_node()
+  link = link_from_ann("pass", january + 5)
+  for month in january..=january + 6 {
+    node.set_clock(month)
+    expect node.read("bob", "tides", link) == :gifted
+  }
+
+  node.set_clock(each(january + 7, 10_000 * 12 - 1))
+  expect node.follow(each("ann", "bob"), link)
+    == Answer { verdict: :charged, link: :ignored(:expired) }
 }

@@ -1,5 +1,5 @@
 // Plays a scenario on a cluster, and says what happens.
-import ./access { Verdict }
+import ./access { LinkProblem, Verdict }
 import ./audit { Audit, Decision, Finding }
 import ./cluster { Cluster }
 import ./gift_links { GiftLink }
@@ -13,6 +13,9 @@ import ./scenario { Read, Scenario, Step }
 
 // The newspaper is fictional, so its key is no secret.
 const gift_key = "the key of a fictional newspaper"
+
+// What a reader has in place of a link that was never made.
+const unsigned_link = GiftLink { terms: none, signature: [0; 32] }
 
 type Simulation {
   cluster: Cluster,
@@ -34,7 +37,7 @@ fn Simulation.new(scenario: Scenario) -> Simulation {
 
   Simulation {
     cluster: Cluster(policy, scenario.regions.size, scenario.start, scenario.seed),
-    audit: Audit(scenario.allowance),
+    audit: Audit(scenario.allowance, scenario.places),
     regions: scenario.regions,
   }
 }
@@ -103,22 +106,22 @@ fn Simulation.read(edit self, region: Region, read: Read) -> Text {
   }
 
   if read.link_name is some(name) {
-    // The link is missing if its region was down when it was shared.
-    request.link = @links.get(name)
+    request.link = @links.get(name) else unsigned_link
     action += " via {name}"
   }
 
-  verdict = @cluster.open(region, request) else return unanswered(action)
+  answer = @cluster.open(region, request) else return unanswered(action)
   node = @cluster.running(region)
-  if read.link_name is not none and verdict != :gifted { action += " (not a valid link)" }
-  outcome = "{describe_verdict(verdict)}, {report.balance(node, read.identity)}"
+  if answer.link is :ignored(problem) { action += " ({describe_problem(problem)})" }
+  outcome = "{describe_verdict(answer.verdict)}, {report.balance(node, read.identity)}"
   if request.account is some(account) { @audit.see_sign_in(node.month, read.identity, account) }
   finding = @audit.see_decision(Decision {
     region,
     month: node.month,
     identity: read.identity,
     article: read.article,
-    verdict,
+    terms: request.link?.terms,
+    answer,
     is_during_split: @cluster.network.is_split(),
   })
 
@@ -178,6 +181,13 @@ table describe_verdict(verdict: Verdict) -> Str {
   :reopened => "opened again for free"
   :gifted   => "opened as a gift"
   :refused  => "refused"
+}
+
+table describe_problem(problem: LinkProblem) -> Str {
+  :invalid => "not a valid link"
+  :expired => "expired"
+  :own     => "own link"
+  :full    => "link is full"
 }
 
 table describe_finding(finding: Finding?) -> Str {
