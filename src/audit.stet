@@ -19,6 +19,9 @@ pub data Decision {
   is_during_split: Bool,
 }
 
+pub data GivenLink { terms: Terms, article: Article }
+pub data PlaceCount { taken: Int = 0, over: Int = 0 }
+
 pub type Finding = extra | needless_refusal
 
 pub type Audit {
@@ -27,6 +30,7 @@ pub type Audit {
   ledgers: Map<Month, Ledger> = Map(),
   pub readonly extras: List<Decision> = [],
   pub readonly needless_refusals: Int = 0,
+  pub readonly given_links: List<GivenLink> = [],
 }
   claim every method { @allowance == old @allowance and @places == old @places }
 
@@ -131,4 +135,21 @@ pub fn Audit.see_sign_in(edit self, month: Month, browser: Identity, account: Id
   claim identical(self, Audit { ..old self, ledgers: @ledgers })
 
   @ledgers.get_or_insert(month, Ledger()).add(:sign_in(browser, account))
+}
+
+// The observer never questions that a link was made, so its ledgers needn't know who made one.
+pub fn Audit.see_link(edit self, take link: GivenLink) { @given_links.push(link) }
+
+// Each month's places are held against the limit by themselves. A link with none taken is left out.
+pub fn Audit.place_counts(self) -> Map<LinkName, PlaceCount> {
+  var counts = Map<LinkName, PlaceCount>()
+  for _, ledger in @ledgers {
+    for link in ledger.links_with_guests() {
+      edit count = counts.get_or_insert(link, PlaceCount {})
+      count.taken += ledger.places_taken(link)
+      count.over += max(ledger.places_taken(link) - @places, 0)
+    }
+  }
+
+  counts
 }

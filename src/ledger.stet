@@ -121,6 +121,8 @@ pub fn Ledger.links_made(self, identity: Identity) -> Size {
 
 pub fn Ledger.places_taken(self, link: LinkName) -> Size { @guests.reader_count(link) }
 
+pub fn Ledger.links_with_guests(self) -> List<LinkName> { @guests.links() }
+
 // The places that would be taken, if the two were one reader.
 pub spec fn Ledger.places_if_joined(self, link: LinkName, a: Identity, b: Identity) -> Int {
   frees_one =

@@ -20,6 +20,8 @@ pub fn LinkIndex.has(self, reader: Identity, link: LinkName) -> Bool {
   @by_reader.get(reader) is some(links) and links.has(link)
 }
 
+pub fn LinkIndex.links(self) -> List<LinkName> { @by_link.keys() }
+
 pub fn LinkIndex.links_of(self, reader: Identity) -> Set<LinkName> {
   claim every link: LinkName { result.has(link) == @has(reader, link) }
 

@@ -1,7 +1,7 @@
 // The tables and totals that a simulation prints.
 import unicode
 import ./access
-import ./audit { Audit }
+import ./audit { Audit, GivenLink, PlaceCount }
 import ./cluster { Cluster }
 import ./ledger { Ledger }
 import ./months { Month }
@@ -9,14 +9,22 @@ import ./network { Traffic }
 import ./node { Node }
 import ./readers { Identity }
 
+fn excess(over: Int) -> Text {
+  if over > 0 { " ({over} over)" } else { "" }
+}
+
 fn left(ledger: Ledger, allowance: Size, identity: Identity) -> Text {
   over = ledger.credits_used(identity) - allowance
-  "{access.credits_left(ledger, allowance, identity)} left"
-    + if over > 0 { " ({over} over)" } else { "" }
+  "{access.credits_left(ledger, allowance, identity)} left{excess(over)}"
 }
 
 pub fn balance(node: Node, identity: Identity) -> Text {
   "{left(node.current(), node.policy.allowance, identity)} in {months.name(node.month)}"
+}
+
+pub fn links_to_give(node: Node, identity: Identity) -> Text {
+  spare = node.policy.gifts - node.current().links_made(identity)
+  "{max(spare, 0)} to give{excess(-spare)} in {months.name(node.month)}"
 }
 
 // What each region believes just now.
@@ -74,6 +82,21 @@ pub fn costs(audit: Audit, regions: [Text]) -> Text {
   }
 
   text + "Refusals for lack of news: {audit.needless_refusals}\n"
+}
+
+pub fn given_links(audit: Audit) -> Text {
+  if audit.given_links.is_empty() { return "" }
+
+  counts = audit.place_counts()
+  var text = "Gift links given: {audit.given_links.size}\n"
+  for link in audit.given_links {
+    GivenLink { terms, article } = link
+    count = counts.get(terms.name) else PlaceCount {}
+    text += "  {terms.name} to {article}, by {terms.giver} in {months.name(terms.month)}: "
+    text += "{count.taken} taken{excess(count.over)}\n"
+  }
+
+  text
 }
 
 pub fn traffic(totals: Traffic) -> Text {

@@ -1,4 +1,5 @@
 // Reads a scenario: the regions, and what happens to them, a step on each line.
+import ./gift_links { LinkName }
 import ./history { Article }
 import ./months { Month }
 import ./network { Faults, Percent, Region, Ticks }
@@ -14,11 +15,13 @@ pub data Scenario {
   steps: List<Step> = [],
 }
 
-pub data Read { identity: Identity, article: Article, link_name: Text? = none }
+pub data Read { identity: Identity, article: Article, link_name: LinkName? = none }
+pub data Give { identity: Identity, link_name: LinkName, article: Article }
 
 pub type Step =
   | read(Region, Read)
-  | share(Region, link_name: Text, Article)
+  | share(Region, LinkName, Article)
+  | give(Region, Give)
   | sign_in(Region, browser: Identity, account: Identity)
   | network(Faults)
   | split(sides: List<List<Region>>)
@@ -105,15 +108,20 @@ fn Parser.parse_step(edit self, words: [Str]) -> Step {
       :read(@region(region), Read {
         identity: Identity(identity),
         article: Article(article),
-        link_name,
+        link_name: LinkName(link_name),
       })
     }
-    ["share", region, link_name, article] => {
-      if not @link_names.add(link_name) {
-        fail Mistake { problem: "there's already a link called {link_name}" }
-      }
-
+    ["share", region, name, article] => {
+      link_name = @new_link_name(name)
       :share(@region(region), link_name, Article(article))
+    }
+    ["give", region, identity, name, article] => {
+      link_name = @new_link_name(name)
+      :give(@region(region), Give {
+        identity: Identity(identity),
+        link_name,
+        article: Article(article),
+      })
     }
     ["sign-in", region, browser, account] => {
       if not is_browser(Identity(browser)) or is_browser(Identity(account)) {
@@ -134,6 +142,14 @@ fn Parser.parse_step(edit self, words: [Str]) -> Step {
     ["show"] => :show
     else => fail misused(words[0])
   }
+}
+
+fn Parser.new_link_name(edit self, name: Str) -> LinkName {
+  if not @link_names.add(name) {
+    fail Mistake { problem: "there's already a link called {name}" }
+  }
+
+  LinkName(name)
 }
 
 fn Parser.region(self, name: Str) -> Region {
@@ -221,6 +237,7 @@ table usage(command: Str) -> Str? {
   "start"     => "start YYYY-MM"
   "read"      => "read REGION READER ARTICLE [via LINK]"
   "share"     => "share REGION LINK ARTICLE"
+  "give"      => "give REGION READER LINK ARTICLE"
   "sign-in"   => "sign-in REGION BROWSER ACCOUNT"
   "network"   => "network [delay LOW..HIGH] [loss N%] [repeats N%]"
   "split"     => "split REGION... [| REGION...]..."

@@ -26,10 +26,12 @@ test "the limits on giving are set as the allowance is" {
 test "each kind of step" {
   (ann, tides) = (Identity("ann"), Article("tides"))
   expect parse("regions east west\nshare west pass tides\nread east ann tides via pass").steps == [
-    :share(1, "pass", tides),
-    :read(0, Read { identity: ann, article: tides, link_name: "pass" }),
+    :share(1, LinkName("pass"), tides),
+    :read(0, Read { identity: ann, article: tides, link_name: LinkName("pass") }),
   ]
   expect step("read north ann tides") == :read(2, Read { identity: ann, article: tides })
+  expect step("give west ann pass tides")
+    == :give(1, Give { identity: ann, link_name: LinkName("pass"), article: tides })
   expect step("sign-in west anon-1 ann") == :sign_in(1, Identity("anon-1"), ann)
   expect step("network repeats 5% delay 0..4 loss 100%")
     == :network(Faults { min_delay: 0, max_delay: 4, loss: 100, repeats: 5 })
@@ -48,6 +50,7 @@ test "a mistake is reported with its line" {
   expect parse(each("regions", "regions a a", "regions a|b")) fails BadLine { number: 1, .. }
   expect problem("dance") == "2: dance isn't a step"
   expect problem("read east ann") == "2: expected: read REGION READER ARTICLE [via LINK]"
+  expect problem("give east pass tides") == "2: expected: give REGION READER LINK ARTICLE"
   expect problem("read south ann tides") == "2: south isn't a region"
   expect problem("read east \u{1b}ann tides") == "2: it has a control character"
   expect problem("read east ann tides via pass") == "2: no earlier line shares a link called pass"
@@ -65,6 +68,14 @@ test "a mistake is reported with its line" {
   expect problem("network loss 101%") == "2: 101% isn't a chance from 0% to 100%"
   expect problem("wait -1") == "2: -1 isn't a number from 0 to 4294967295"
   expect problem("month 2027-13") == "2: 2027-13 isn't a month such as 2027-01"
+}
+
+test "a link's name is used once, by a give or a share" {
+  (first, second) = (each("share east", "give east ann"), each("share west", "give west bob"))
+  expect problem("{first} pass tides\n{second} pass vote")
+    == "3: there's already a link called pass"
+  expect problem("{first} pass tides\n{second} spare tides\nread east cleo tides via spare")
+    == "accepted"
 }
 
 test "a message names what's wrong with a value that's cut short at either end" {

@@ -1,15 +1,15 @@
 // Plays a scenario on a cluster, and says what happens.
 import ./access { LinkProblem, Verdict }
-import ./audit { Audit, Decision, Finding }
+import ./audit { Audit, Decision, Finding, GivenLink }
 import ./cluster { Cluster }
-import ./gift_links { GiftLink }
+import ./gift_links { GiftLink, LinkName }
 import ./history { Article }
 import ./months { Month }
 import ./network { Faults, Region }
-import ./node { Node, Policy, Request }
+import ./node { Node, Offer, OfferOutcome, Policy, Request }
 import ./readers { Identity }
 import ./report
-import ./scenario { Read, Scenario, Step }
+import ./scenario { Give, Read, Scenario, Step }
 
 // The newspaper is fictional, so its key is no secret.
 const gift_key = "the key of a fictional newspaper"
@@ -21,7 +21,7 @@ type Simulation {
   cluster: Cluster,
   audit: Audit,
   regions: List<Text>,
-  links: Map<Text, GiftLink> = Map(),
+  links: Map<LinkName, GiftLink> = Map(),
   visitors: Set<Identity> = Set(),
   // The account that each browser remembers being signed in to. No region's fate affects it.
   accounts: Map<Identity, Identity> = Map(),
@@ -63,6 +63,7 @@ fn Simulation.run(edit self, step: Step) -> Text {
   match step {
     :read(region, read) => @line(region, @read(region, read))
     :share(region, link_name, article) => @line(region, @share(region, link_name, article))
+    :give(region, give) => @line(region, @give(region, give))
     :sign_in(region, browser, account) => @line(region, @sign_in(region, browser, account))
     :crash(region) =>
       @line(region, if @cluster.crash(region) { "crashes" } else { "is already down" })
@@ -128,11 +129,33 @@ fn Simulation.read(edit self, region: Region, read: Read) -> Text {
   "{action}: {outcome}{describe_finding(finding)}"
 }
 
-fn Simulation.share(edit self, region: Region, link_name: Str, article: Article) -> Text {
+fn Simulation.share(edit self, region: Region, link_name: LinkName, article: Article) -> Text {
   action = "makes gift link {link_name} to {article}"
   node = @cluster.node(region) else return unanswered(action)
   @links[link_name] = node.make_gift_link(article)
   action
+}
+
+fn Simulation.give(edit self, region: Region, give: Give) -> Text {
+  // The region is told the reader's own account, and no other.
+  claim before Cluster.give(_, _, sent) {
+    sent.identity == give.identity and sent.account == (old @accounts).get(give.identity)
+  }
+
+  Give { identity, link_name, article } = give
+  @visitors.add(identity)
+  action = "{identity} gives {article} as {link_name}"
+  offer = Offer { identity, article, name: link_name, account: @accounts.get(identity) }
+  outcome = @cluster.give(region, offer) else return unanswered(action)
+  node = @cluster.running(region)
+  if offer.account is some(account) { @audit.see_sign_in(node.month, identity, account) }
+  if outcome is :made(link) {
+    @links[link_name] = link
+    terms = link.terms else panic("a reader's link has terms")
+    @audit.see_link(GivenLink { terms, article })
+  }
+
+  "{action}: {describe_outcome(outcome)}, {report.links_to_give(node, identity)}"
 }
 
 fn Simulation.sign_in(edit self, region: Region, browser: Identity, account: Identity) -> Text {
@@ -171,6 +194,7 @@ fn Simulation.finish(edit self) -> Text {
     + @network_line("settles: every region is up, and has heard from the others")
     + "\n{report.allowances(nodes, @visitors)}"
     + report.costs(@audit, @regions)
+    + report.given_links(@audit)
     + report.traffic(@cluster.network.traffic)
 }
 
@@ -181,6 +205,13 @@ table describe_verdict(verdict: Verdict) -> Str {
   :reopened => "opened again for free"
   :gifted   => "opened as a gift"
   :refused  => "refused"
+}
+
+table describe_outcome(outcome: OfferOutcome) -> Str {
+  :made(_)       => "made"
+  :not_signed_in => "not signed in"
+  :not_opened    => "not opened"
+  :refused       => "refused"
 }
 
 table describe_problem(problem: LinkProblem) -> Str {

@@ -91,6 +91,45 @@ test "a restart says which months it drops, even when it's the one after the las
   expect output.contains("t=0    east     restarts, drops 2027-01\n")
 }
 
+const ann_gives_pass = "places 2\nread east ann tides\ngive east ann pass tides\n"
+
+test "a give lists its reader even at a region that's down, and reports no link unless it made one" {
+  output = output_of("crash east\ngive east ann pass tides\ngive west anon-1 spare tides")
+  expect output.contains("1 left     ann\n") and output.contains("1 left     anon-1\n")
+  expect not output.contains("Gift links given")
+}
+
+test "the count of extras hears of the join in a give that makes no link" {
+  joined =
+    "sign-in east anon-1 bob\nmonth 2027-02\ngive east anon-1 pass tides\nsign-in east anon-1 ann"
+  expect totals_of("{joined}\nread east ann tides\nread west bob vote") == totals(0, 1, 0)
+}
+
+test "a gift is extra if a sign-in elsewhere had made the link the reader's own" {
+  joined = "sign-in east anon-1 ann\nsign-in east anon-1 bob"
+  output = output_of(
+    "{ann_gives_pass}month 2027-02\nread east ann vote\n{joined}\nread west bob tides via pass"
+  )
+  expect output.contains("via pass: opened as a gift, 1 left in 2027-02 [extra]\n")
+}
+
+test "a charge isn't extra if its link only seemed full" {
+  filled = "read east anon-1 tides via pass\nread east bob tides via pass"
+  elsewhere = "sign-in west anon-1 bob\nread west cleo vote"
+  output = output_of("{ann_gives_pass}{filled}\n{elsewhere}\nread east cleo tides via pass")
+  expect output.contains("(link is full): opened for a credit, 0 left in 2027-01\n")
+  expect output.contains("0 left (1 over)  cleo\n")
+}
+
+test "one month's free places don't make up for another's excess, even once both are dropped" {
+  january =
+    "read east bob tides via pass\nread east cleo tides via pass\nread west dev tides via pass"
+  output = output_of(
+    "{ann_gives_pass}{january}\nmonth 2027-02\nread east bob tides via pass\nmonth 2028-01"
+  )
+  expect output.contains("  pass to tides, by ann in 2027-01: 4 taken (1 over)\n")
+}
+
 type EventCount = Int where 0 <= it <= 150
 
 // Leaves out what the model doesn't work out: padding, the time taken to settle, and the traffic.
