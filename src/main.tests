@@ -42,6 +42,16 @@ test "a link to another article, or one that was never made, is no gift" with sc
   })
 }
 
+test "a give can't use the name of a shared link" with scenarios {
+  with_tool(() => {
+    input = "regions east west\ngifts 1\nshare east pass tides\ngive east ann pass vote\n"
+    expect run_command("play", input: input) == CommandResult {
+      exit_code: 1,
+      stderr: "paywall: line 4: there's already a link called pass\n",
+    }
+  })
+}
+
 test "a clock that goes back takes nothing away" with scenarios {
   with_tool(() => {
     output = output_of("regions east\nread east ann tides\nmonth 2026-12\nread east ann tides")
@@ -82,8 +92,11 @@ test "a reader that goes away ends the tool with 141" with scenarios {
 }
 
 test "a damaged scenario is refused or played, and never panics" (position: u16, new_byte: u8?) {
-  var input =
-    concat([months, "share east pass tides\nsplit east | west\nread west ann tides via pass\n"])
+  var input = concat([
+    months,
+    "share east pass tides\nsplit east | west\nread west ann tides via pass\n",
+    "give west ann spare tides\nread east bob tides via spare\n",
+  ])
   index = Int(position) % input.size
   if new_byte is some(byte) { input[index] = byte } else { input.truncate(index) }
   parsed = scenario.parse(input.utf8_lossy()) catch _ { return }

@@ -1,12 +1,5 @@
 // Whole runs in which a browser stays signed in, with all that the owner expects them to print.
-import ./scenario { parse }
-import ./simulation
-
-fn expect_to_print(text: Str, expected: Str) {
-  var output = ""
-  simulation.play(parse(text), piece => output.add(piece))
-  expect output == "{expected}\n"
-}
+import ./whole_runs { expect_to_print }
 
 test "a browser that signed in last month shares this month's allowance" {
   expect_to_print(
