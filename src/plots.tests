@@ -4,7 +4,7 @@ import ./samples { Account, Browser, Story, Visitor, pick, visitors }
 
 pub type Place = east | west | north
 
-// A month is a position in this list, and a link is a position among those that were shared.
+// A month is a position in this list, and a link is a position among those shared or given.
 pub const month_names: List<Text> = ["2026-11", "2026-12", "2027-01", "2027-02", "2027-03"]
 const max_delay = 4
 
@@ -14,6 +14,7 @@ pub data Weather { min_delay: Int = 1, max_delay: Int = 1, loss: Int = 0, repeat
 pub type Event =
   | read(Visit)
   | share(Place, link: Int, Story)
+  | give(Place, Visitor, link: Int, Story)
   | sign_in(Place, Browser, Account)
   | network(Weather)
   | split(sides: List<List<Place>>)
@@ -24,10 +25,11 @@ pub type Event =
   | wait(ticks: Int)
   | show
 
-pub data Plot { allowance: Int, seed: u64, events: List<Event> }
+pub data Plot { allowance: Int, gifts: Int, places: Int, seed: u64, events: List<Event> }
 
 pub fn Plot.text(self) -> Text {
   "regions {names(Place.all)}\nallowance {@allowance}\nseed {@seed}\nstart {month_names[0]}\n"
+    + "gifts {@gifts}\nplaces {@places}\n"
     + @events.map(event => event.line()).join("\n")
 }
 
@@ -36,6 +38,8 @@ fn Event.line(self) -> Text {
     :read(visit) =>
       "read {visit.place.name} {visit.visitor.identity()} {visit.story.name}{visit.via()}"
     :share(place, link, story) => "share {place.name} link-{link} {story.name}"
+    :give(place, visitor, link, story) =>
+      "give {place.name} {visitor.identity()} link-{link} {story.name}"
     :sign_in(place, browser, account) => "sign-in {place.name} anon-{browser.name} {account.name}"
     :network(weather) => "network delay {weather.min_delay}..{weather.max_delay} loss {weather.loss}% repeats {weather.repeats}%"
     :split(sides) => "split {name_sides(sides)}"
@@ -59,13 +63,53 @@ pub fn name_sides(sides: [List<Place>]) -> Text { sides.map(side => names(side))
 // A steady network has exact delays, and loses all or nothing, so a model can follow each message.
 pub type Climate = steady | erratic
 
+// A plot about giving has the other steps too, but fewer of them.
+pub type Theme = reading | giving
+
 type Author { rng: random.Rng, climate: Climate, month_count: Int, links: List<Story> = [] }
 
-pub fn draw(seed: u64, event_count: Size, climate: Climate) -> Plot {
+pub fn draw(seed: u64, event_count: Size, climate: Climate, theme: Theme) -> Plot {
   var rng = random.stream(seed, 1)
   (allowance, month_count) = (rng.between(0, 3), rng.between(1, month_names.size))
   var author = Author { rng, climate, month_count }
-  Plot { allowance, seed, events: List.filled_by(event_count, _ => author.event()) }
+  var events = List<Event>()
+  while events.size < event_count {
+    if theme == :giving and author.rng.chance(0.15) {
+      events += author.gift()
+    } else {
+      events.push(author.event())
+    }
+  }
+
+  events.truncate(event_count)
+  (gifts, places) = (pick(edit author.rng, [0, 1, 1, 2, 3]), pick(edit author.rng, [0, 1, 1, 2]))
+  Plot { allowance, gifts, places, seed, events }
+}
+
+// Someone reads an article and gives it, once or twice, and readers crowd onto the last link.
+fn Author.gift(edit self) -> List<Event> {
+  (giver, story) = (
+    pick(edit @rng, visitors() + List.filled(4, Visitor.signed_in(:ann))),
+    pick(edit @rng, Story.all),
+  )
+  var events = List<Event>()
+  for _ in 0..@rng.between(1, 2) {
+    place = pick(edit @rng, Place.all)
+    if @rng.chance(0.8) {
+      events.push(:read(Visit { place, visitor: giver, story, link: none }))
+    }
+
+    events.push(:give(place, giver, @links.size, story))
+    @links.push(story)
+  }
+
+  for _ in 0..@rng.between(0, 6) {
+    (place, visitor) = (pick(edit @rng, Place.all), pick(edit @rng, visitors()))
+    if @rng.chance(0.04) { events.push(:set_clocks(@rng.below(@month_count), [place])) }
+    events.push(:read(Visit { place, visitor, story, link: @links.size - 1 }))
+  }
+
+  events
 }
 
 fn Author.event(edit self) -> Event {

@@ -1,4 +1,4 @@
-import ./plots { Climate, Place }
+import ./plots { Climate, Place, Theme }
 import ./samples { Account, Story }
 import ./scenario { parse }
 import ./world { World }
@@ -151,8 +151,8 @@ test "every decision, allowance, table and extra that's printed is the model's" 
   seed: u64,
   event_count: EventCount,
 ) {
-  plot = plots.draw(seed, event_count, :steady)
-  var world = World(plot.allowance), expected = world.heading()
+  plot = plots.draw(seed, event_count, :steady, each(Theme.all))
+  var world = World(plot), expected = world.heading()
   for event in plot.events { expected += world.run(event) }
   expect_same_lines(printed_by(plot.text()), expected + world.finish())
 }
@@ -171,9 +171,9 @@ test "on an erratic network, what's printed is the model's, given the news that 
   seed: u64,
   event_count: EventCount,
 ) {
-  plot = plots.draw(seed, event_count, :erratic)
+  plot = plots.draw(seed, event_count, :erratic, each(Theme.all))
   parsed = parse(plot.text())
-  var simulation = Simulation(parsed), world = World(plot.allowance)
+  var simulation = Simulation(parsed), world = World(plot)
   for at, event in plot.events {
     expect_same_lines(simulation.run(parsed.steps[at]), world.run(event))
     if event is :wait(_) { simulation.tell_what_arrived(edit world, parsed.start) }
@@ -184,9 +184,12 @@ test "on an erratic network, what's printed is the model's, given the news that 
   expect_same_lines(ending, world.finish())
 }
 
+fn drawn_outputs(climate: Climate, theme: Theme) -> List<Text> {
+  List.filled_by(100, seed => printed_by(plots.draw(u64(seed), 150, climate, theme).text()))
+}
+
 test "the drawn scenarios often reach each kind of outcome" {
-  climate = each(Climate.all)
-  outputs = List.filled_by(100, seed => printed_by(plots.draw(u64(seed), 150, climate).text()))
+  outputs = drawn_outputs(each(Climate.all), :reading)
   for outcome in [
     "opened again for free",
     "opened as a gift",
@@ -199,6 +202,23 @@ test "the drawn scenarios often reach each kind of outcome" {
     "on its way: 1",
     "but stays in",
     "drops",
+  ] {
+    expect outputs.count(output => output.contains(outcome)) >= 10
+  }
+}
+
+test "the drawn scenarios often reach each outcome of giving" {
+  outputs = drawn_outputs(each(Climate.all), :giving)
+  for outcome in [
+    ": made",
+    "not signed in",
+    "not opened",
+    "refused, 0 to give",
+    "to give (1 over)",
+    "(expired)",
+    "(own link)",
+    "(link is full)",
+    "taken (1 over)",
   ] {
     expect outputs.count(output => output.contains(outcome)) >= 10
   }

@@ -1,7 +1,7 @@
 // A slow model of a whole run, and of what it prints, written from README.md and NOTES.md. It has
 // no logs or positions: a region that's asked for news sends everything that it knows.
 import ./model
-import ./plots { Event, Place, Visit, Weather, month_names }
+import ./plots { Event, Place, Plot, Visit, Weather, month_names }
 import ./samples { Account, Browser, SampleRecord, Story, Visitor }
 
 type Facts = Set<(Int, SampleRecord)>  // Each record has its month.
@@ -19,9 +19,12 @@ type Letter { due: Int, from: Place, to: Place, news: Facts? }
 
 pub type World {
   allowance: Int,
+  gifts: Int,
+  places: Int,
   offices: List<Office> = List.filled(Place.all.size, Office {}),
   happened: Facts = Set(),
   links: Map<Int, Story> = Map(),
+  given: Map<Int, (Visitor, Int)> = Map(),  // Each reader's link has its giver and its month.
   visitors: Set<Visitor> = Set(),
   answered_sign_ins: List<(Browser, Account)> = [],
   now: Int = 0,
@@ -33,7 +36,9 @@ pub type World {
   needless_refusals: Int = 0,
 }
 
-pub fn World.new(allowance: Int) -> World { World { allowance } }
+pub fn World.new(plot: Plot) -> World {
+  World { allowance: plot.allowance, gifts: plot.gifts, places: plot.places }
+}
 
 pub fn World.heading(self) -> Text {
   "Readers get {@allowance} free {if @allowance == 1 { "article" } else { "articles" }} a month.\n"
@@ -66,6 +71,7 @@ pub fn World.run(edit self, event: Event) -> Text {
   match event {
     :read(visit) => @say(visit.place.name, @read(visit))
     :share(place, link, story) => @say(place.name, @share(place, link, story))
+    :give(place, visitor, link, story) => @say(place.name, @give(place, visitor, link, story))
     :sign_in(place, browser, account) => @say(place.name, @sign_in(place, browser, account))
     :set_clocks(month, places) =>
       places.map(place => @say(place.name, @set_clock(place, month))).join("")
@@ -110,25 +116,39 @@ fn World.record(edit self, place: Place, record: SampleRecord) {
   @happened.add((office.month, record))
 }
 
+// Returns the visitor's account, if they have one.
+fn World.join_account(edit self, place: Place, visitor: Visitor) -> Visitor? {
+  :anonymous(browser) = visitor else return visitor
+  (_, account) = try @answered_sign_ins.last_where(pair => pair.0 == browser)
+  @record(place, :signed_in(browser, account))
+  Visitor.signed_in(account)
+}
+
 fn World.read(edit self, visit: Visit) -> Text {
   Visit { place, visitor, story, link } = visit
   @visitors.add(visitor)
   var action = "{visitor.identity()} reads {story.name}{visit.via()}"
   if not @offices[Int(place)].is_up { return "{action}: {no_answer}" }
 
-  latest = @answered_sign_ins.last_where(pair => visitor == :anonymous(pair.0))
-  if latest is some((browser, account)) { @record(place, :signed_in(browser, account)) }
+  _ = @join_account(place, visitor)
+  office = @offices[Int(place)]
+  month = office.month
+  known = in_month(office.known, month)
+  is_opened = @may_open(known, month, visit)
+  mark = @judge(visit, month, is_opened)
+  if link is some(number) {
+    reason = @why_ignored(number, known, month, visit) else {
+      if @given.has(number) and not model.was_given(known, visitor, story) {
+        @record(place, :used_link(visitor, number, :guest))
+      }
 
-  if link is some(number) and @links.get(number) == story {
-    @record(place, :opened(visitor, story, :gift))
-    return "{action}: opened as a gift, {@balance(place, visitor)}"
+      @record(place, :opened(visitor, story, :gift))
+      return "{action}: opened as a gift, {@balance(place, visitor)}{mark}"
+    }
+
+    action += " ({reason})"
   }
 
-  if link is not none { action += " (not a valid link)" }
-  office = @offices[Int(place)]
-  known = in_month(office.known, office.month)
-  is_opened = @may_open(known, visit)
-  mark = @judge(visit, office.month, is_opened)
   outcome = if not is_opened {
     "refused"
   } else if model.has_opened(known, visitor, story) {
@@ -141,14 +161,25 @@ fn World.read(edit self, visit: Visit) -> Text {
   "{action}: {outcome}, {@balance(place, visitor)}{mark}"
 }
 
-fn World.may_open(self, records: [SampleRecord], visit: Visit) -> Bool {
-  model.has_opened(records, visit.visitor, visit.story)
+fn World.why_ignored(self, link: Int, records: [SampleRecord], month: Int, visit: Visit) -> Text? {
+  if @links.get(link) != visit.story { return "not a valid link" }
+  (giver, made_in) = try @given.get(link)
+  if month - made_in >= 2 { return "expired" }
+  if model.same_reader(records, giver).has(visit.visitor) { return "own link" }
+
+  needs_place = not model.was_given(records, visit.visitor, visit.story)
+  if needs_place and model.places_taken(records, link) >= @places { "link is full" } else { none }
+}
+
+fn World.may_open(self, records: [SampleRecord], month: Int, visit: Visit) -> Bool {
+  (visit.link is some(link) and @why_ignored(link, records, month, visit) is none)
+    or model.has_opened(records, visit.visitor, visit.story)
     or model.credits_used(records, visit.visitor) < @allowance
 }
 
 // Counts a decision that knowing everything would have changed, and returns its mark.
 fn World.judge(edit self, visit: Visit, month: Int, is_opened: Bool) -> Text {
-  if is_opened == @may_open(in_month(@happened, month), visit) { return "" }
+  if is_opened == @may_open(in_month(@happened, month), month, visit) { return "" }
   if not is_opened {
     @needless_refusals += 1
     return " [for lack of news]"
@@ -165,6 +196,31 @@ fn World.share(edit self, place: Place, link: Int, story: Story) -> Text {
   if not @offices[Int(place)].is_up { return "{action}: {no_answer}" }
   @links[link] = story
   action
+}
+
+fn World.give(edit self, place: Place, visitor: Visitor, link: Int, story: Story) -> Text {
+  @visitors.add(visitor)
+  action = "{visitor.identity()} gives {story.name} as link-{link}"
+  if not @offices[Int(place)].is_up { return "{action}: {no_answer}" }
+
+  account = @join_account(place, visitor)
+  month = @offices[Int(place)].month
+  known = in_month(@offices[Int(place)].known, month)
+  outcome = match account {
+    none => "not signed in"
+    some(_) if not model.has_opened(known, visitor, story) => "not opened"
+    some(_) if model.links_made(known, visitor) >= @gifts => "refused"
+    some(giver) => {
+      @record(place, :used_link(giver, link, :giver))
+      @links[link] = story
+      @given[link] = (giver, month)
+      "made"
+    }
+  }
+
+  left = @gifts - model.links_made(in_month(@offices[Int(place)].known, month), visitor)
+  to_give = if left >= 0 { "{left} to give" } else { "0 to give ({-left} over)" }
+  "{action}: {outcome}, {to_give} in {month_names[month]}"
 }
 
 fn World.sign_in(edit self, place: Place, browser: Browser, account: Account) -> Text {
@@ -258,6 +314,23 @@ pub fn World.finish(edit self) -> Text {
     + "Extra articles given away while news was on its way: {@other_extras.size}\n"
     + @other_extras.join("")
     + "Refusals for lack of news: {@needless_refusals}\n"
+    + @list_given()
+}
+
+fn World.list_given(self) -> Text {
+  if @given.is_empty() { return "" }
+  var text = "Gift links given: {@given.size}\n"
+  for link, (giver, made_in) in @given {
+    taken = List.filled_by(
+      month_names.size,
+      month => model.places_taken(in_month(@happened, month), link),
+    )
+    over = taken.sum(count => max(count - @places, 0))
+    text += "link-{link} to {@links[link].name}, by {giver.identity()} in {month_names[made_in]}: "
+    text += if over == 0 { "{taken.sum()} taken\n" } else { "{taken.sum()} taken ({over} over)\n" }
+  }
+
+  text
 }
 
 fn World.table(self, month: Int, records: [SampleRecord]) -> Text {
