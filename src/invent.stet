@@ -11,6 +11,8 @@ const articles: List<Text> = ["tides", "vote", "opera", "chess", "rugby", "bees"
 const first_month: Month = 2027 * 12
 const month_count = 3
 
+data Visit { region: Text, identity: Text, article: Text }
+
 type Author {
   rng: random.Rng,
   reader_count: ReaderCount,
@@ -21,6 +23,7 @@ type Author {
   down: Text? = none,
   // The article that each link so far is for.
   links: List<Text> = [],
+  last_visit: Visit? = none,
 }
 
 pub fn scenario(seed: u64, step_count: u32, reader_count: ReaderCount) -> Text {
@@ -29,6 +32,8 @@ pub fn scenario(seed: u64, step_count: u32, reader_count: ReaderCount) -> Text {
   var text = """
     regions {regions.join(" ")}
     allowance 3
+    gifts 2
+    places 3
     seed {seed}
     start {months.name(first_month)}
     network delay 1..4 loss 15% repeats 15%
@@ -57,8 +62,9 @@ fn Author.next_step(edit self, true_month: Month) -> Text {
       @is_split = true
       "split {region}"
     }
-    0..=53 => "read {region} {@identity()} {@pick(articles)}"
-    54..=61 => @gift(region)
+    0..=45 => @read(region)
+    46..=50 => @give(region)
+    51..=61 => @gift(region)
     62..=67 => {
       name = @name()
       "sign-in {region} anon-{name} {name}"
@@ -87,14 +93,27 @@ fn Author.identity(edit self) -> Text {
   if @rng.chance(0.3) { "anon-{name}" } else { name }
 }
 
+fn Author.read(edit self, region: Str) -> Text {
+  (identity, article) = (@identity(), @pick(articles))
+  @last_visit = Visit { region, identity, article }
+  "read {region} {identity} {article}"
+}
+
+// A reader gives what they last asked for, as they can only give what they've opened.
+fn Author.give(edit self, region: Str) -> Text {
+  visit = @last_visit else return @read(region)
+  @links.push(visit.article)
+  "give {visit.region} {visit.identity} link-{@links.size} {visit.article}"
+}
+
 fn Author.gift(edit self, region: Str) -> Text {
-  if @links.is_empty() or @rng.chance(0.3) {
+  if @links.is_empty() or @rng.chance(0.15) {
     article = @pick(articles)
     @links.push(article)
     return "share {region} link-{@links.size} {article}"
   }
 
-  at = @rng.below(@links.size)
+  at = if @rng.chance(0.5) { @links.size - 1 } else { @rng.below(@links.size) }
   "read {region} {@identity()} {@links[at]} via link-{at + 1}"
 }
 

@@ -43,3 +43,24 @@ awk 'BEGIN {
 test "$(grep -c 'opened for a credit' out)" = 18
 test "$(grep -c '^2027-0[34]  *3  *0  0 left  *ann + anon-0 + ' out)" = 2
 grep -qx 'Extra articles given away during splits: 0' out
+
+# One reader makes 20,000 links. 40,000 names take places on the first, across a split, and are then
+# joined in pairs, and half of them are joined to the giver too.
+awk 'BEGIN {
+  print "regions east west"
+  print "gifts 20000"
+  print "places 20000"
+  print "split east"
+  print "read east ann tides"
+  for (i = 0; i <= 20000; i++) print "give east ann l" i " tides"
+  for (i = 0; i < 20000; i++) {
+    print "read east anon-" i " tides via l0"
+    print "read west u" i " tides via l0"
+  }
+  print "read west late tides via l0"
+  for (i = 0; i < 20000; i++) print "sign-in east anon-" i " u" i
+  for (i = 0; i < 10000; i++) print "sign-in east anon-" i " ann"
+}' | "$PROGRAM" play > out
+grep -q 'late reads tides via l0 (link is full)' out
+grep -qx 'Gift links given: 20000' out
+grep -qx '  l0 to tides, by ann in 2027-01: 10001 taken' out
