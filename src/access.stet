@@ -69,6 +69,12 @@ pub fn decide(
 }
 
 pub fn write_down(edit ledger: Ledger, identity: Identity, article: Article, answer: Answer) {
+  claim if answer.verdict == :charged and not (old ledger).can_read(identity, article) {
+    ledger.credits_used(identity) == (old ledger).credits_used(identity) + 1
+  } else {
+    ledger.credits_used(identity) <= (old ledger).credits_used(identity)
+  }
+
   if answer.verdict.payment() is some(payment) {
     ledger.add(:grant(Grant { identity, article, payment }))
   }

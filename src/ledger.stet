@@ -115,11 +115,33 @@ pub fn Ledger.has_role(self, identity: Identity, link: LinkName, role: Role) -> 
   }
 }
 
+// The links that the reader has made, under any of their names.
+pub fn Ledger.links_by(self, identity: Identity) -> Set<LinkName> {
+  claim every link: LinkName { result.has(link) == @has_role(identity, link, :giver) }
+
+  @givers.links_of(@readers.leader(identity))
+}
+
+// One name for each reader who holds a place on the link.
+fn Ledger.guests_of(self, link: LinkName) -> Set<Identity> {
+  claim every who: Identity {
+    result.has(who) == (@leader(who) == who and @has_role(who, link, :guest))
+  }
+
+  @guests.readers_of(link)
+}
+
 pub fn Ledger.links_made(self, identity: Identity) -> Size {
+  claim result == @links_by(identity).size
+
   @givers.link_count(@readers.leader(identity))
 }
 
-pub fn Ledger.places_taken(self, link: LinkName) -> Size { @guests.reader_count(link) }
+pub fn Ledger.places_taken(self, link: LinkName) -> Size {
+  claim result == @guests_of(link).size
+
+  @guests.reader_count(link)
+}
 
 pub fn Ledger.links_with_guests(self) -> List<LinkName> { @guests.links() }
 
@@ -128,6 +150,16 @@ pub spec fn Ledger.places_if_joined(self, link: LinkName, a: Identity, b: Identi
   frees_one =
     not @is_same_reader(a, b) and @has_role(a, link, :guest) and @has_role(b, link, :guest)
   @places_taken(link) - if frees_one { 1 } else { 0 }
+}
+
+// The places that would be taken, if the record was added.
+pub spec fn Ledger.places_after(self, link: LinkName, record: Record) -> Int {
+  match record {
+    :sign_in(browser, account) => @places_if_joined(link, browser, account)
+    :link_use(used) if used.link == link and used.role == :guest and not @knows(record) =>
+      @places_taken(link) + 1
+    else => @places_taken(link)
+  }
 }
 
 // Whether the record would add nothing. It needn't be in the log, if others there imply it.
@@ -202,6 +234,7 @@ pub fn Ledger.add(edit self, record: Record) {
 
   claim @knows(record)
   claim @covers(old self)
+  claim every link: LinkName { @places_taken(link) == (old self).places_after(link, record) }
 
   if not @knows(record) { @append(record) }
 }
@@ -209,6 +242,7 @@ pub fn Ledger.add(edit self, record: Record) {
 fn Ledger.append(edit self, record: Record) {
   claim @log() == (old self).log() + [record]
   claim @knows(record)
+  claim every link: LinkName { @places_taken(link) == (old self).places_after(link, record) }
 
   match record {
     :grant(grant) => @add_grant(grant)
@@ -229,6 +263,9 @@ fn Ledger.add_grant(edit self, grant: Grant) {
 fn Ledger.add_sign_in(edit self, browser: Identity, account: Identity) {
   claim @log() == (old self).log() + [Record.sign_in(browser, account)]
   claim @is_same_reader(browser, account)
+  claim every link: LinkName {
+    @places_taken(link) == (old self).places_if_joined(link, browser, account)
+  }
 
   if not @is_same_reader(browser, account) {
     join = @readers.join(browser, account)
@@ -244,6 +281,9 @@ fn Ledger.add_sign_in(edit self, browser: Identity, account: Identity) {
 fn Ledger.add_link_use(edit self, used: LinkUse) {
   claim @log() == (old self).log() + [Record.link_use(used)]
   claim @knows(:link_use(used))
+  claim every link: LinkName {
+    @places_taken(link) == (old self).places_after(link, :link_use(used))
+  }
 
   reader = @readers.leader(used.identity)
   match used.role {

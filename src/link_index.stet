@@ -51,6 +51,12 @@ pub fn LinkIndex.add(edit self, reader: Identity, link: LinkName) {
     @has(who, what) == ((old self).has(who, what) or (who == reader and what == link))
   }
 
+  claim every each: LinkName {
+    @reader_count(each)
+      == (old self).reader_count(each)
+        + if each == link and not (old self).has(reader, link) { 1 } else { 0 }
+  }
+
   @by_reader.get_or_insert(reader, Set()).add(link)
   @by_link.get_or_insert(link, Set()).add(reader)
 }
@@ -66,8 +72,32 @@ pub fn LinkIndex.follow(edit self, join: Join) {
           or (who == join.kept and (old self).has(join.absorbed, link))))
   }
 
+  claim every link: LinkName {
+    @reader_count(link)
+      == (old self).reader_count(link)
+        - if (old self).has(join.kept, link) and (old self).has(join.absorbed, link) {
+          1
+        } else {
+          0
+        }
+  }
+
   moved = @by_reader.swap_remove(join.absorbed) else return
   for link in moved {
+    invariant every each: LinkName {
+      if moved.has(each) and not _rest.has(each) {
+        @by_link.get(each) is some(readers)
+          and readers.size
+            == (old self).reader_count(each) - (if (old self).has(join.kept, each) { 1 } else { 0 })
+          and every who: Identity {
+            readers.has(who)
+              == (who == join.kept or (who != join.absorbed and (old self).has(who, each)))
+          }
+      } else {
+        identical(@by_link.get(each), (old @by_link).get(each))
+      }
+    }
+
     edit readers = @by_link[link]
     readers.swap_remove(join.absorbed)
     readers.add(join.kept)

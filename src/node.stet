@@ -4,7 +4,10 @@ part proofs/answers
 import ./access { Answer, LinkStatus }
 import ./gift_links { GiftKey, GiftLink, LinkName, Terms }
 import ./history { Article }
-import ./ledger { Ledger, a_pool_is_charged_together, ledgers_agree, only_a_gift_frees_a_credit }
+import ./ledger {
+  Ledger, a_pool_is_charged_together, knowing_the_log_is_enough, ledgers_agree,
+  ledgers_agree_on_giving, only_a_gift_frees_a_credit, pools_are_charged_alike,
+}
 import ./months { Month }
 import ./readers { Identity, is_browser }
 import ./records { LinkUse, Record, a_longer_log_implies_more, follows_from }
@@ -105,18 +108,22 @@ fn Node.judge_link(self, request: Request) -> LinkStatus {
   )
 }
 
-// Whether the request's link would work, once its reader was joined to `account`.
-spec fn Node.honors_link(self, request: Request, account: Identity) -> Bool {
-  link = request.link else return false
+// What becomes of the request's link, once its reader is joined to `account`.
+spec fn Node.link_status(self, request: Request, account: Identity) -> LinkStatus {
+  link = request.link else return :absent
+  if not link.opens(@policy.gift_key, request.article) { return :ignored(:invalid) }
+  terms = link.terms else return :works(none)
+  if @month - terms.month >= 2 { return :ignored(:expired) }
+
   ledger = @ledgers[@month]
-  link.opens(@policy.gift_key, request.article)
-    and if link.terms is some(terms) {
-      @month - terms.month < 2
-        and not ledger.is_either(terms.giver, request.identity, account)
-        and (ledger.is_gifted(request.identity, request.article)
-          or ledger.is_gifted(account, request.article)
-          or ledger.places_if_joined(terms.name, request.identity, account) < @policy.places)
-    }
+  if ledger.is_either(terms.giver, request.identity, account) { return :ignored(:own) }
+  if ledger.is_gifted(request.identity, request.article)
+      or ledger.is_gifted(account, request.article) {
+    return :works(none)
+  }
+
+  taken = ledger.places_if_joined(terms.name, request.identity, account)
+  if taken >= @policy.places { :ignored(:full) } else { :works(terms.name) }
 }
 
 // Whether every month but `month` is exactly as it was.
@@ -133,7 +140,8 @@ pub fn Node.open(edit self, request: Request) -> Answer {
   spec identity = request.identity
   spec article = request.article
   spec account = request.account else identity  // Anyone else is joined only to themselves.
-  spec link_works = (old self).honors_link(request, account)
+  spec status = (old self).link_status(request, account)
+  spec link_works = status is :works(_)
   spec is_new = not before.can_read(identity, article) and not before.can_read(account, article)
   spec used_before = before.charged_together(identity, account).size()
 
@@ -141,6 +149,7 @@ pub fn Node.open(edit self, request: Request) -> Answer {
   claim (verdict == :refused)
     == (not link_works and is_new and used_before >= old @policy.allowance)
   claim (verdict == :gifted) == link_works
+  claim result.link == status
   claim (verdict == :charged) == (verdict != :refused and verdict != :gifted and is_new)
   claim if verdict != :refused { @current().can_read(identity, article) }
   claim if verdict == :gifted { @current().is_gifted(identity, article) }
@@ -222,7 +231,8 @@ fn Node.answer(edit self, request: Request) -> Answer {
   spec before = old @ledgers[@month]
   spec identity = request.identity
   spec article = request.article
-  spec link_works = (old self).honors_link(request, identity)
+  spec status = (old self).link_status(request, identity)
+  spec link_works = status is :works(_)
 
   // Only a new article is refused, and only when there's no gift and no credit.
   claim (verdict == :refused)
@@ -230,6 +240,7 @@ fn Node.answer(edit self, request: Request) -> Answer {
       and not before.can_read(identity, article)
       and before.credits_used(identity) >= old @policy.allowance)
   claim (verdict == :gifted) == link_works
+  claim result.link == status
   claim (verdict == :charged)
     == (verdict != :refused and verdict != :gifted and not before.can_read(identity, article))
   claim if verdict == :refused or verdict == :reopened { identical(@current(), before) }
@@ -321,6 +332,10 @@ pub fn Node.sign_in(edit self, browser: Identity, account: Identity) {
     } else {
       @current().agrees_on(who, before)
     }
+  }
+
+  claim every link: LinkName {
+    @current().places_taken(link) == before.places_if_joined(link, browser, account)
   }
 
   @ledgers[@month].add(:sign_in(browser, account))

@@ -17,6 +17,27 @@ pub proof fn ledgers_agree(east: Ledger, west: Ledger, identity: Identity) {
   prove east.charged(identity) == west.charged(identity)
 }
 
+pub proof fn ledgers_agree_on_giving(east: Ledger, west: Ledger, giver: Identity, link: LinkName) {
+  require east.covers(west), west.covers(east)
+
+  claim east.links_made(giver) == west.links_made(giver)
+  claim east.places_taken(link) == west.places_taken(link)
+
+  prove east.links_by(giver) == west.links_by(giver)
+
+  every_guest_is_counted(east, west, link)
+  every_guest_is_counted(west, east, link)
+}
+
+// The two may know one reader by different leaders.
+proof fn every_guest_is_counted(east: Ledger, west: Ledger, link: LinkName) {
+  require east.covers(west), west.covers(east)
+
+  claim east.places_taken(link) <= west.places_taken(link)
+
+  pigeonhole(east.guests_of(link).keys(), who => west.leader(who), west.guests_of(link).keys())
+}
+
 // A ledger holds nothing beyond what its log implies.
 pub proof fn knowing_the_log_is_enough(ledger: Ledger, other: Ledger) {
   require every record in other.log() { ledger.knows(record) }

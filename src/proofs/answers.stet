@@ -21,6 +21,37 @@ pub proof fn nodes_agree_on_a_month(east: Node, west: Node, month: Month, identi
   ledgers_agree(east.ledgers[month], west.ledgers[month], identity)
 }
 
+pub proof fn nodes_agree_on_giving(
+  east: Node,
+  west: Node,
+  month: Month,
+  giver: Identity,
+  link: LinkName,
+) {
+  require east.has_heard_from(west), west.has_heard_from(east)
+  require east.ledgers.has(month), west.ledgers.has(month)
+
+  claim east.ledgers[month].links_made(giver) == west.ledgers[month].links_made(giver)
+  claim east.ledgers[month].places_taken(link) == west.ledgers[month].places_taken(link)
+
+  knowing_the_log_is_enough(east.ledgers[month], west.ledgers[month])
+  knowing_the_log_is_enough(west.ledgers[month], east.ledgers[month])
+  ledgers_agree_on_giving(east.ledgers[month], west.ledgers[month], giver, link)
+}
+
+proof fn nodes_agree_on_a_link(east: Node, west: Node, request: Request, account: Identity) {
+  require east.has_heard_from(west), west.has_heard_from(east)
+  require east.policy == west.policy, east.month == west.month
+
+  claim east.link_status(request, account) == west.link_status(request, account)
+
+  nodes_agree_on_a_month(east, west, east.month, request.identity)
+  nodes_agree_on_a_month(east, west, east.month, account)
+  if request.link?.terms is some(terms) {
+    nodes_agree_on_giving(east, west, east.month, terms.giver, terms.name)
+  }
+}
+
 // A claim can't call `open`, which edits, so this function makes the calls. It's never run.
 pub fn nodes_give_the_same_answer(take east: Node, take west: Node, request: Request) -> Bool {
   proved require east.has_heard_from(west) and west.has_heard_from(east)
@@ -29,13 +60,15 @@ pub fn nodes_give_the_same_answer(take east: Node, take west: Node, request: Req
   claim result
 
   spec account = request.account else request.identity
-  spec in_east = east.ledgers[east.month].charged_together(request.identity, account)
-  spec in_west = west.ledgers[west.month].charged_together(request.identity, account)
   proof nodes_agree_on_a_month(east, west, east.month, request.identity)
   proof nodes_agree_on_a_month(east, west, east.month, account)
-  prove every article: Article { in_east.has(article) == in_west.has(article) }
-  proof pigeonhole(in_east.keys(), article => article, in_west.keys())
-  proof pigeonhole(in_west.keys(), article => article, in_east.keys())
+  proof pools_are_charged_alike(
+    east.ledgers[east.month],
+    west.ledgers[west.month],
+    request.identity,
+    account,
+  )
+  proof nodes_agree_on_a_link(east, west, request, account)
   east.credits_left(request.identity) == west.credits_left(request.identity)
     and east.open(request) == west.open(request)
 }

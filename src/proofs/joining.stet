@@ -25,3 +25,15 @@ pub proof fn only_a_gift_frees_a_credit(ledger: Ledger, a: Identity, b: Identity
     pigeonhole(ledger.charged(b).keys(), article => article, ledger.charged_together(a, b).keys())
   }
 }
+
+pub proof fn pools_are_charged_alike(east: Ledger, west: Ledger, a: Identity, b: Identity) {
+  require east.agrees_on(a, west), east.agrees_on(b, west)
+
+  claim east.charged_together(a, b).size() == west.charged_together(a, b).size()
+
+  spec in_east = east.charged_together(a, b)
+  spec in_west = west.charged_together(a, b)
+  prove every article: Article { in_east.has(article) == in_west.has(article) }
+  pigeonhole(in_east.keys(), article => article, in_west.keys())
+  pigeonhole(in_west.keys(), article => article, in_east.keys())
+}
