@@ -122,6 +122,11 @@ pub fn Ledger.links_by(self, identity: Identity) -> Set<LinkName> {
   @givers.links_of(@readers.leader(identity))
 }
 
+// The links that the two have made between them.
+pub spec fn Ledger.links_together(self, a: Identity, b: Identity) -> SpecSet<LinkName> {
+  SpecSet.of(@links_by(a).keys()).union(SpecSet.of(@links_by(b).keys()))
+}
+
 // One name for each reader who holds a place on the link.
 fn Ledger.guests_of(self, link: LinkName) -> Set<Identity> {
   claim every who: Identity {

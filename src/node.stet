@@ -5,12 +5,12 @@ import ./access { Answer, LinkStatus }
 import ./gift_links { GiftKey, GiftLink, LinkName, Terms }
 import ./history { Article }
 import ./ledger {
-  Ledger, a_pool_is_charged_together, knowing_the_log_is_enough, ledgers_agree,
-  ledgers_agree_on_giving, only_a_gift_frees_a_credit, pools_are_charged_alike,
+  Ledger, a_pool_gives_together, a_pool_is_charged_together, knowing_the_log_is_enough,
+  ledgers_agree, ledgers_agree_on_giving, only_a_gift_frees_a_credit, pools_are_charged_alike,
 }
 import ./months { Month }
 import ./readers { Identity, is_browser }
-import ./records { LinkUse, Record, a_longer_log_implies_more, follows_from }
+import ./records { LinkUse, Record, Role, a_longer_log_implies_more, follows_from }
 
 // Last month is kept for the sake of regions whose clocks are behind.
 pub const past_months_kept = 1
@@ -210,6 +210,16 @@ pub fn Node.open(edit self, request: Request) -> Answer {
     @current().credits_used(identity) <= used_before
   }
 
+  // The only place given out is one that the answer admits to, and that the link had free.
+  claim every name: LinkName {
+    if result.link == :works(name) {
+      @current().has_role(identity, name, :guest)
+        and @current().places_taken(name) <= @policy.places
+    } else {
+      @current().places_taken(name) == before.places_if_joined(name, identity, account)
+    }
+  }
+
   claim @changed_only(@month, old @ledgers)
 
   if request.account is some(signed_in_as) { @sign_in(request.identity, signed_in_as) }
@@ -281,6 +291,15 @@ fn Node.answer(edit self, request: Request) -> Answer {
     @current().credits_used(identity) <= before.credits_used(identity)
   }
 
+  claim every name: LinkName {
+    if result.link == :works(name) {
+      @current().has_role(identity, name, :guest)
+        and @current().places_taken(name) <= @policy.places
+    } else {
+      @current().places_taken(name) == before.places_taken(name)
+    }
+  }
+
   claim @changed_only(@month, old @ledgers)
 
   link = @judge_link(request)
@@ -296,13 +315,77 @@ fn Node.answer(edit self, request: Request) -> Answer {
 
 // A signed-in browser is first joined to its account, as for a read, and gives in its name.
 pub fn Node.give(edit self, offer: Offer) -> OfferOutcome {
-  if offer.account is some(account) {
-    @sign_in(offer.identity, account)
-  } else if is_browser(offer.identity) {
-    return :not_signed_in
+  spec before = old @ledgers[@month]
+  spec identity = offer.identity
+  spec account = offer.account else identity
+  spec has_account = offer.account is not none or not is_browser(identity)
+  spec has_article =
+    before.can_read(identity, offer.article) or before.can_read(account, offer.article)
+  spec has_one_left = before.links_together(identity, account).size() < old @policy.gifts
+
+  claim match result {
+    :not_signed_in => not has_account
+    :not_opened => has_account and not has_article
+    :refused => has_account and has_article and not has_one_left
+    :made(link) => has_account
+      and has_article
+      and has_one_left
+      and link.terms == Terms { name: offer.name, giver: account, month: @month }
   }
 
-  giver = offer.account else offer.identity
+  // A link is counted just if it's made, and none is made beyond the limit.
+  claim every name: LinkName {
+    @current().links_by(identity).has(name)
+      == (before.links_together(identity, account).has(name)
+        or (result is :made(_) and name == offer.name))
+  }
+
+  claim if result is :made(_) { @current().links_made(identity) <= @policy.gifts }
+
+  // Giving uses no credit and no place, and takes nothing away.
+  claim @current().is_same_reader(identity, account)
+  claim @current().credits_used(identity) == before.charged_together(identity, account).size()
+  claim every name: LinkName {
+    @current().places_taken(name) == before.places_if_joined(name, identity, account)
+  }
+
+  claim @month == old @month and @current().covers(before)
+  claim @changed_only(@month, old @ledgers)
+
+  if offer.account is some(signed_in_as) { @sign_in(offer.identity, signed_in_as) }
+  proof a_pool_is_charged_together(@ledgers[@month], before, identity, account)
+  proof a_pool_gives_together(@ledgers[@month], before, identity, account)
+  if offer.account is none and is_browser(offer.identity) { return :not_signed_in }
+  @give_as(offer.account else offer.identity, offer)
+}
+
+// Decides from the histories as they're joined now.
+fn Node.give_as(edit self, giver: Identity, offer: Offer) -> OfferOutcome {
+  spec before = old @ledgers[@month]
+
+  claim if not before.can_read(giver, offer.article) {
+    result == :not_opened
+  } else if before.links_made(giver) >= old @policy.gifts {
+    result == :refused
+  } else {
+    result is :made(link) and link.terms == Terms { name: offer.name, giver, month: @month }
+  }
+
+  claim every who: Identity, name: LinkName, role: Role {
+    @current().has_role(who, name, role)
+      == (before.has_role(who, name, role)
+        or (result is :made(_)
+          and before.is_same_reader(who, giver)
+          and name == offer.name
+          and role == :giver))
+  }
+
+  claim if result is :made(_) { @current().links_made(giver) <= @policy.gifts }
+  claim every who: Identity { @current().credits_used(who) == before.credits_used(who) }
+  claim every name: LinkName { @current().places_taken(name) == before.places_taken(name) }
+  claim @month == old @month and @current().covers(before)
+  claim @changed_only(@month, old @ledgers)
+
   edit ledger = @ledgers[@month]
   if not ledger.can_read(giver, offer.article) { return :not_opened }
   if ledger.links_made(giver) >= @policy.gifts { return :refused }
@@ -416,4 +499,13 @@ pub proof fn a_crash_changes_no_answer(node: Node, identity: Identity, article: 
     == node.current().can_read(identity, article)
   claim restarted.current().charged(identity) == node.current().charged(identity)
   claim restarted.policy == node.policy and restarted.current().agrees_on(identity, node.current())
+}
+
+pub proof fn a_crash_changes_no_count(node: Node, giver: Identity, link: LinkName) {
+  spec restarted = Node.restart(node.policy, node.disk())
+
+  claim restarted.current().links_made(giver) == node.current().links_made(giver)
+  claim restarted.current().places_taken(link) == node.current().places_taken(link)
+
+  ledgers_agree_on_giving(restarted.current(), node.current(), giver, link)
 }

@@ -72,3 +72,26 @@ pub fn nodes_give_the_same_answer(take east: Node, take west: Node, request: Req
   east.credits_left(request.identity) == west.credits_left(request.identity)
     and east.open(request) == west.open(request)
 }
+
+// The reader is left with just what they'd have had with no link. This is never run either.
+pub fn an_expired_or_own_link_gains_nothing(
+  node: Node,
+  request: Request,
+  terms: Terms,
+) -> ProofOnly<Bool> {
+  proved require request.link is some(link) and link.terms == terms
+  proved require node.month >= terms.month + 2
+    or node.current()
+      .is_either(terms.giver, request.identity, request.account else request.identity)
+
+  claim result
+
+  var with_link = copy node, without_link = copy node
+  verdict = with_link.open(request).verdict
+  plain_verdict = without_link.open(Request { ..request, link: none }).verdict
+  proof_only(
+    verdict == plain_verdict
+      and verdict != :gifted
+      and with_link.log(node.month) == without_link.log(node.month)
+  )
+}

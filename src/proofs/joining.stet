@@ -1,4 +1,4 @@
-// How many credits two readers have used once they're joined.
+// How many credits and links two readers have used once they're joined.
 part of ledger
 
 pub proof fn a_pool_is_charged_together(after: Ledger, before: Ledger, a: Identity, b: Identity) {
@@ -14,6 +14,21 @@ pub proof fn a_pool_is_charged_together(after: Ledger, before: Ledger, a: Identi
   prove every article: Article { after.charged(a).has(article) == together.has(article) }
   pigeonhole(after.charged(a).keys(), article => article, together.keys())
   pigeonhole(together.keys(), article => article, after.charged(a).keys())
+}
+
+pub proof fn a_pool_gives_together(after: Ledger, before: Ledger, a: Identity, b: Identity) {
+  require after.pools(a, before, a, b)
+
+  claim every link: LinkName {
+    after.links_by(a).has(link) == before.links_together(a, b).has(link)
+  }
+
+  claim after.links_made(a) == before.links_together(a, b).size()
+
+  spec together = before.links_together(a, b)
+  prove every link: LinkName { after.links_by(a).has(link) == together.has(link) }
+  pigeonhole(after.links_by(a).keys(), link => link, together.keys())
+  pigeonhole(together.keys(), link => link, after.links_by(a).keys())
 }
 
 // Joining `a` leaves `b` with no fewer charges, unless `a` was given something that `b` paid for.
