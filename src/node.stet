@@ -5,8 +5,9 @@ import ./access { Answer, LinkStatus }
 import ./gift_links { GiftKey, GiftLink, LinkName, Terms }
 import ./history { Article }
 import ./ledger {
-  Ledger, a_pool_gives_together, a_pool_is_charged_together, knowing_the_log_is_enough,
-  ledgers_agree, ledgers_agree_on_giving, only_a_gift_frees_a_credit, pools_are_charged_alike,
+  Ledger, a_pool_gives_together, a_pool_is_charged_together, a_sign_in_pools,
+  knowing_the_log_is_enough, ledgers_agree, ledgers_agree_on_giving, only_a_gift_frees_a_credit,
+  pools_are_charged_alike,
 }
 import ./months { Month }
 import ./readers { Identity, is_browser }
@@ -318,7 +319,7 @@ pub fn Node.give(edit self, offer: Offer) -> OfferOutcome {
   spec before = old @ledgers[@month]
   spec identity = offer.identity
   spec account = offer.account else identity
-  spec has_account = offer.account is not none or not is_browser(identity)
+  spec has_account = offer.account is not none or not Text(identity).starts_with("anon-")
   spec has_article =
     before.can_read(identity, offer.article) or before.can_read(account, offer.article)
   spec has_one_left = before.links_together(identity, account).size() < old @policy.gifts
@@ -422,6 +423,7 @@ pub fn Node.sign_in(edit self, browser: Identity, account: Identity) {
   }
 
   @ledgers[@month].add(:sign_in(browser, account))
+  proof a_sign_in_pools(@ledgers[@month], before, browser, account)
 }
 
 // Takes in another region's records. Those of a month that hasn't begun here wait for it.

@@ -26,7 +26,7 @@ pub proof fn ledgers_agree_on_giving(east: Ledger, west: Ledger, giver: Identity
   prove east.links_by(giver) == west.links_by(giver)
 
   every_guest_is_counted(east, west, link)
-  every_guest_is_counted(west, east, link)
+  every_guest_is_counted(west, east, link)  // So neither count is above the other.
 }
 
 // The two may know one reader by different leaders.

@@ -1,6 +1,24 @@
 // How many credits and links two readers have used once they're joined.
 part of ledger
 
+pub proof fn a_sign_in_pools(after: Ledger, before: Ledger, a: Identity, b: Identity) {
+  require if before.is_same_reader(a, b) {
+    identical(after, before)
+  } else {
+    after.log() == before.log() + [Record.sign_in(a, b)]
+  }
+
+  claim every who: Identity {
+    if before.is_either(who, a, b) { after.pools(who, before, a, b) }
+  }
+
+  claim every who: Identity {
+    if not before.is_either(who, a, b) { after.agrees_on(who, before) }
+  }
+
+  prove after.pools(a, before, a, b)
+}
+
 pub proof fn a_pool_is_charged_together(after: Ledger, before: Ledger, a: Identity, b: Identity) {
   require after.pools(a, before, a, b)
 
