@@ -1,7 +1,11 @@
 # Notes
 
 ## Open questions about the spec
-None.
+- Should a refunded article stay readable? The ticket on refunds doesn't say, and rule 3 says that
+  nothing is taken back, so it does, for free. A reader can therefore read any number of articles by
+  having each refunded, and only the help desk stands in the way.
+- If two names each paid for an article, one had it refunded, and they're then joined, does the
+  other's charge stand? It doesn't: they're one reader with one charge, and that was refunded.
 
 ## Rules that must always hold
 1. **Nobody is charged twice.** An article uses at most one of my credits in a month, however often
@@ -18,25 +22,28 @@ None.
 7. **My browser shares my account's allowance.** Once my browser is signed in, a region never
    charges it for an article that it knows my account has opened that month, nor opens a new one for
    a credit when it knows that my account has none left, in any month and even in a split.
-8. **Staying signed in carries nothing over.** It carries no article, charge or gift from one month
-   into another, and takes back nothing that I've opened.
+8. **Staying signed in carries nothing over.** It carries no article, charge, gift or refund from
+   one month into another, and takes back nothing that I've opened.
 9. **Giving has limits.** No region makes a link or gives out a place when it knows that none is
    left, and once the regions have heard from each other they agree on both counts.
 10. **An old link, or my own, gets me nothing.** An expired link, or one that the region knows is my
     own, never gains me an article or a credit.
+11. **A charge is refunded once.** One charge gives me back one credit at most, however often and in
+    however many regions I ask.
+12. **My refund is mine alone.** It changes no other reader's allowance, and none in another month.
 
 ## Other rules
 Signing in:
 - A browser is signed in to the account of its latest sign-in that a region answered. There's no
-  sign-out. The browser itself remembers this, and says so with every read or give, so it holds at
-  every region at once, and through splits, crashes and dropped months.
-- When a signed-in browser reads or gives at a region that's up, the region first joins it to that
-  account, in the region's own month, just as a sign-in there would. Then it decides. The join
-  stands even if the article is refused or is a gift, or no link is made.
-- So whether the account has a credit left is judged after that join, in which a gift that the
-  browser has had this month can give one back.
+  sign-out. The browser itself remembers this, and says so with every read, give or refund, so it
+  holds at every region at once, and through splits, crashes and dropped months.
+- When a signed-in browser reads, gives or asks for a refund at a region that's up, the region first
+  joins it to that account, in the region's own month, just as a sign-in there would. Then it
+  decides. The join stands even if the article is refused or is a gift, or no link or refund is made.
+- So whether the account has a credit left is judged after that join, in which a gift or a refund
+  that the browser has had this month can give one back.
 - That join prints no line. The marks and the count of extras treat it as a sign-in just before the
-  read or give.
+  read, give or refund.
 - Nothing else carries a join into another month: not news of an old sign-in, and not the account's
   own reading.
 - Two accounts that are joined to one browser within a month are one reader for that month, with one
@@ -66,6 +73,18 @@ Links that readers give:
 - Links and places are records of their month: they outlast crashes, and travel and are dropped with
   the others.
 
+Refunds:
+- A region refunds an article just if it knows that it's using one of the reader's credits, under
+  any joined name, in the region's month. A request that finds no charge isn't kept. There's no limit.
+- The reader still has a refunded article for the rest of the month. It opens again for free, and
+  they can give it.
+- A refund covers the article for that reader and month, so it also undoes a charge for it that's
+  made by a region that hasn't heard, or to a name that's joined later.
+- A refund isn't a gift. A reader who then opens the article by a link has it as a gift, takes a
+  place as usual, and gets no second credit.
+- Refunds are records of their month: they outlast crashes, and travel and are dropped with the
+  others. The marks count them among all the records, and a refund has no mark of its own.
+
 Months:
 - An article that was opened last month, even as a gift, is a new article this month.
 - A reader who is over the limit has no credits left, and owes nothing next month.
@@ -76,8 +95,8 @@ Months:
 - Every month that a region drops is printed, also when it restarts after the last step.
 
 Crashes:
-- A region that's down answers nobody. A read or a sign-in that's sent to it leaves no record, joins
-  nothing, and doesn't change which account a browser is signed in to.
+- A region that's down answers nobody. A read, a refund or a sign-in that's sent to it leaves no
+  record, joins nothing, and doesn't change which account a browser is signed in to.
 - A region that restarts goes by what its clock says then, whatever it said while it was down.
 
 Extras:
@@ -91,7 +110,7 @@ Extras:
   dropped ones too, and summed.
 - "During splits" means the time, not the cause: the network was split as the article was opened. So
   it counts a race between two regions on one side, and not an extra just after a heal.
-- An extra article stays counted even if a gift later returns its credit.
+- An extra article stays counted even if a gift or a refund later returns its credit.
 
 Scenarios:
 - `wait`, `delay` and `--steps` go up to 4,294,967,295, and a run's length has no lower limit than
