@@ -18,3 +18,14 @@ test "two histories pay once for what they share, and not for what either was gi
   history.absorb(history_of([("tides", :credit), ("vote", :gift), ("opera", :credit)]))
   expect history == history_of([("tides", :credit), ("vote", :gift), ("opera", :gift)])
 }
+
+test "a refund wins over a credit, in either order, and leaves an article that isn't a gift" {
+  grants: List<(Str, Payment)> = [("tides", :credit), ("tides", :refund)]
+  history = history_of(each(grants, grants.reversed()))
+  expect history.credits_used() == 0 and history.has(Article("tides")) and history.gifted.is_empty()
+}
+
+test "a gift wins over a refund, in either order" {
+  grants: List<(Str, Payment)> = [("tides", :refund), ("tides", :gift)]
+  expect history_of(each(grants, grants.reversed())) == history_of([("tides", :gift)])
+}

@@ -21,6 +21,9 @@ pub type Ledger {
     @can_read(identity, article) == was_granted(@log(), identity, article, :credit)
   }
   claim every identity: Identity, article: Article {
+    @is_free(identity, article) == was_granted(@log(), identity, article, :refund)
+  }
+  claim every identity: Identity, article: Article {
     @is_gifted(identity, article) == was_granted(@log(), identity, article, :gift)
   }
   claim every identity: Identity, link: LinkName, role: Role {
@@ -78,10 +81,15 @@ pub fn Ledger.is_gifted(self, identity: Identity, article: Article) -> Bool {
   @histories.get(@readers.leader(identity)) is some(history) and history.gifted.has(article)
 }
 
+// Whether the reader has the article for no credit, by a gift or a refund.
+pub fn Ledger.is_free(self, identity: Identity, article: Article) -> Bool {
+  @histories.get(@readers.leader(identity)) is some(history) and history.is_free(article)
+}
+
 // The articles that have used one of the reader's credits.
 pub fn Ledger.charged(self, identity: Identity) -> Set<Article> {
   claim every article: Article {
-    result.has(article) == (@can_read(identity, article) and not @is_gifted(identity, article))
+    result.has(article) == (@can_read(identity, article) and not @is_free(identity, article))
   }
 
   if @histories.get(@readers.leader(identity)) is some(history) { history.charged } else { Set() }
@@ -91,7 +99,7 @@ pub fn Ledger.charged(self, identity: Identity) -> Set<Article> {
 pub spec fn Ledger.charged_together(self, a: Identity, b: Identity) -> SpecSet<Article> {
   SpecSet.of(@charged(a).keys())
     .union(SpecSet.of(@charged(b).keys()))
-    .filter(article => not (@is_gifted(a, article) or @is_gifted(b, article)))
+    .filter(article => not (@is_free(a, article) or @is_free(b, article)))
 }
 
 pub fn Ledger.credits_used(self, identity: Identity) -> Size {
@@ -172,6 +180,7 @@ pub fn Ledger.knows(self, record: Record) -> Bool {
   match record {
     :grant(grant) => match grant.payment {
       :credit => @can_read(grant.identity, grant.article)
+      :refund => @is_free(grant.identity, grant.article)
       :gift => @is_gifted(grant.identity, grant.article)
     }
     :sign_in(browser, account) => @is_same_reader(browser, account)
@@ -179,13 +188,16 @@ pub fn Ledger.knows(self, record: Record) -> Bool {
   }
 }
 
-// Whether every article, gift, sign-in, link and place that `other` knows of is known here too.
+// Whether every article, refund, gift, sign-in, link and place that `other` knows of is known here.
 pub spec fn Ledger.covers(self, other: Ledger) -> Bool {
   (every a: Identity, b: Identity {
     if other.is_same_reader(a, b) { @is_same_reader(a, b) }
   })
     and (every identity: Identity, article: Article {
       if other.can_read(identity, article) { @can_read(identity, article) }
+    })
+    and (every identity: Identity, article: Article {
+      if other.is_free(identity, article) { @is_free(identity, article) }
     })
     and (every identity: Identity, article: Article {
       if other.is_gifted(identity, article) { @is_gifted(identity, article) }
@@ -195,14 +207,17 @@ pub spec fn Ledger.covers(self, other: Ledger) -> Bool {
     })
 }
 
-// Whether `who` has just the names, articles, gifts, links and places that `a` and `b` had between
-// them `before`.
+// Whether `who` has just the names, articles, refunds, gifts, links and places that `a` and `b` had
+// between them `before`.
 pub spec fn Ledger.pools(self, who: Identity, before: Ledger, a: Identity, b: Identity) -> Bool {
   (every name: Identity {
     @is_same_reader(who, name) == (before.is_same_reader(a, name) or before.is_same_reader(b, name))
   })
     and (every article: Article {
       @can_read(who, article) == (before.can_read(a, article) or before.can_read(b, article))
+    })
+    and (every article: Article {
+      @is_free(who, article) == (before.is_free(a, article) or before.is_free(b, article))
     })
     and (every article: Article {
       @is_gifted(who, article) == (before.is_gifted(a, article) or before.is_gifted(b, article))
@@ -213,7 +228,7 @@ pub spec fn Ledger.pools(self, who: Identity, before: Ledger, a: Identity, b: Id
     })
 }
 
-// Whether `who` has the same names, articles, gifts, links and places in both.
+// Whether `who` has the same names, articles, refunds, gifts, links and places in both.
 pub spec fn Ledger.agrees_on(self, who: Identity, other: Ledger) -> Bool {
   @pools(who, other, who, who)
 }

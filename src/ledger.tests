@@ -20,6 +20,17 @@ test "a sign-in joins two histories, and what both opened is charged once" {
   expect not ledger.can_read(Identity("bob"), Article("vote"))
 }
 
+test "refunds of one article under two joined names give back one credit, and are one record" {
+  ledger = ledger_of([
+    :opened(:anonymous(:phone), :tides, :credit),
+    :opened(:signed_in(:ann), :vote, :credit),
+    :signed_in(:phone, :ann),
+    :opened(:signed_in(:ann), :tides, :refund),
+    :opened(:anonymous(:phone), :tides, :refund),
+  ])
+  expect ledger.credits_used(Identity("ann")) == 1 and ledger.journal.size == 4
+}
+
 test "a ledger matches the model, in any order and with repeats" (
   records: List<SampleRecord>,
   seed: u8,
@@ -34,6 +45,8 @@ test "a ledger matches the model, in any order and with repeats" (
     for story in Story.all {
       expect ledger.can_read(visitor.identity(), story.article())
         == model.has_opened(records, visitor, story)
+      expect ledger.is_gifted(visitor.identity(), story.article())
+        == model.was_given(records, visitor, story)
     }
   }
 }

@@ -1,4 +1,5 @@
 // A slow model of one month, written from the spec's words. It shares no logic with the program.
+import ./history { Payment }
 import ./samples { SampleRecord, Story, Visitor }
 
 // Everyone whom sign-ins connect to the visitor.
@@ -18,7 +19,7 @@ pub fn same_reader(records: [SampleRecord], visitor: Visitor) -> Set<Visitor> {
 
 pub fn has_opened(records: [SampleRecord], visitor: Visitor, story: Story) -> Bool {
   same_reader(records, visitor).any(each => {
-    records.has(:opened(each, story, :credit)) or records.has(:opened(each, story, :gift))
+    Payment.all.any(payment => records.has(:opened(each, story, payment)))
   })
 }
 
@@ -26,12 +27,17 @@ pub fn was_given(records: [SampleRecord], visitor: Visitor, story: Story) -> Boo
   same_reader(records, visitor).any(each => records.has(:opened(each, story, :gift)))
 }
 
-pub fn credits_used(records: [SampleRecord], visitor: Visitor) -> Int {
+pub fn charged(records: [SampleRecord], visitor: Visitor) -> List<Story> {
   reader = same_reader(records, visitor)
-  Story.all.count(story => {
+  Story.all.filter(story => {
     reader.any(each => records.has(:opened(each, story, :credit)))
+      and not reader.any(each => records.has(:opened(each, story, :refund)))
       and not reader.any(each => records.has(:opened(each, story, :gift)))
   })
+}
+
+pub fn credits_used(records: [SampleRecord], visitor: Visitor) -> Int {
+  charged(records, visitor).size
 }
 
 pub fn links_made(records: [SampleRecord], visitor: Visitor) -> Int {

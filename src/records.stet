@@ -3,6 +3,7 @@ import ./gift_links { LinkName }
 import ./history { Article, Payment }
 import ./readers { Identity }
 
+// A refund is a second grant of the article, just as a gift that returns a credit is.
 pub data Grant { identity: Identity, article: Article, payment: Payment }
 
 // A link's giver made it, and each of its guests took one of its places.
@@ -24,7 +25,8 @@ pub spec fn are_joined(log: [Record], a: Identity, b: Identity) -> Bool {
 }
 
 // Whether the reader was granted the article, under any of their identities, for this payment or a
-// better one. So with `:credit` any grant counts, and with `:gift` only a gift does.
+// better one. So with `:credit` any grant counts, with `:refund` any that uses no credit does, and
+// with `:gift` only a gift does.
 pub spec fn was_granted(
   log: [Record],
   identity: Identity,
@@ -36,7 +38,7 @@ pub spec fn was_granted(
   was_granted(earlier, identity, article, payment) or match last {
     :grant(grant) => grant.article == article
       and are_joined(earlier, identity, grant.identity)
-      and (grant.payment == :gift or payment == :credit)
+      and (grant.payment == payment or grant.payment == :gift or payment == :credit)
     :sign_in(browser, account) => (are_joined(earlier, identity, browser)
         and was_granted(earlier, account, article, payment))
       or (are_joined(earlier, identity, account)
