@@ -11,7 +11,7 @@ import ./ledger {
 }
 import ./months { Month }
 import ./readers { Identity, is_browser }
-import ./records { LinkUse, Record, Role, a_longer_log_implies_more, follows_from }
+import ./records { Grant, LinkUse, Record, Role, a_longer_log_implies_more, follows_from }
 
 // Last month is kept for the sake of regions whose clocks are behind.
 pub const past_months_kept = 1
@@ -35,6 +35,11 @@ pub data Request {
 pub data Offer { identity: Identity, article: Article, name: LinkName, account: Identity? = none }
 
 pub type OfferOutcome = made(GiftLink) | not_signed_in | not_opened | refused
+
+// A reader asks to have the charge for an article undone.
+pub data RefundRequest { identity: Identity, article: Article, account: Identity? = none }
+
+pub type RefundOutcome = refunded | not_charged
 
 // Each month has its own ledger, and only the current one decides anything.
 pub type Node {
@@ -394,6 +399,23 @@ fn Node.give_as(edit self, giver: Identity, offer: Offer) -> OfferOutcome {
   ledger.add(:link_use(LinkUse { identity: giver, link: offer.name, role: :giver }))
   terms = Terms { name: offer.name, giver, month: @month }
   :made(gift_links.sign(@policy.gift_key, offer.article, terms))
+}
+
+// A signed-in browser is first joined to its account, as for a read. The reader keeps the article.
+pub fn Node.refund(edit self, request: RefundRequest) -> RefundOutcome {
+  if request.account is some(signed_in_as) { @sign_in(request.identity, signed_in_as) }
+  @undo_charge(request.identity, request.article)
+}
+
+// Decides from the histories as they're joined now.
+fn Node.undo_charge(edit self, identity: Identity, article: Article) -> RefundOutcome {
+  edit ledger = @ledgers[@month]
+  if not ledger.can_read(identity, article) or ledger.is_free(identity, article) {
+    return :not_charged
+  }
+
+  ledger.add(:grant(Grant { identity, article, payment: :refund }))
+  :refunded
 }
 
 pub fn Node.sign_in(edit self, browser: Identity, account: Identity) {

@@ -256,3 +256,54 @@ test "a link works in any month up to the one after its own, and has then expire
   expect node.follow(each("ann", "bob"), link)
     == Answer { verdict: :charged, link: :ignored(:expired) }
 }
+
+fn Node.refund_tides(edit self, identity: Str, account: Identity? = none) -> RefundOutcome {
+  @refund(RefundRequest { identity: Identity(identity), article: Article("tides"), account })
+}
+
+test "a refunded credit can be spent at once, and its article still opens for free" {
+  var node = new_node()
+  for article in ["tides", "vote"] { _ = node.read("ann", article) }
+  expect node.refund_tides("ann") == :refunded
+  expect node.read("ann", "tides") == :reopened
+  expect node.refund_tides("ann") == :not_charged
+  expect node.read("ann", "opera") == :charged
+  expect node.read("ann", "chess") == :refused
+  expect node.read("ann", "tides") == :reopened
+  expect Node.restart(node.policy, node.disk()) == node
+}
+
+test "a refund of a gift, of last month's article or of someone else's changes nothing" {
+  var node = new_node()
+  _ = node.read("ann", "tides")
+  node.set_clock(january + 1)
+  _ = node.read("bob", "tides", node.make_gift_link(Article("tides")))
+  _ = node.read("dev", "tides")
+
+  before = copy node
+  expect node.refund_tides(each("ann", "bob", "cleo")) == :not_charged
+  expect node == before
+}
+
+test "a signed-in browser has its account's charge refunded, and nobody else's" {
+  var node = new_node()
+  for reader in ["ann", "bob"] { _ = node.read(reader, "tides") }
+  expect node.refund_tides("anon-1", Identity("ann")) == :refunded
+  expect node.credits_left(Identity("ann")) == 2 and node.credits_left(Identity("bob")) == 1
+}
+
+test "a browser's join stands even if nothing is refunded" {
+  var node = new_node()
+  expect node.refund_tides("anon-1", Identity("ann")) == :not_charged
+  expect node.current().journal.since(0) == [:sign_in(Identity("anon-1"), Identity("ann"))]
+}
+
+test "a refunded article can be given, and a link to it takes a place and returns no second credit" {
+  var node = new_node()
+  for article in ["tides", "vote"] { _ = node.read("bob", article) }
+  _ = node.refund_tides("bob")
+  expect node.give_tides("bob", "spare") is :made(_)
+  expect node.follow("bob", link_from_ann("pass"))
+    == Answer { verdict: :gifted, link: :works(LinkName("pass")) }
+  expect node.credits_left(Identity("bob")) == 1
+}
