@@ -137,6 +137,15 @@ pub fn Audit.see_sign_in(edit self, month: Month, browser: Identity, account: Id
   @ledgers.get_or_insert(month, Ledger()).add(:sign_in(browser, account))
 }
 
+pub fn Audit.see_refund(edit self, month: Month, identity: Identity, article: Article) {
+  claim @has_learned_only(month, [:grant(Grant { identity, article, payment: :refund })], old self)
+
+  // A refund has no mark, and an extra article stays counted.
+  claim identical(self, Audit { ..old self, ledgers: @ledgers })
+
+  @ledgers.get_or_insert(month, Ledger()).add(:grant(Grant { identity, article, payment: :refund }))
+}
+
 // The observer never questions that a link was made, so its ledgers needn't know who made one.
 pub fn Audit.see_link(edit self, take link: GivenLink) { @given_links.push(link) }
 

@@ -5,7 +5,9 @@ import ./access { Answer }
 import ./gossip { Message, Progress }
 import ./months { Month }
 import ./network { Envelope, Faults, Network, Region }
-import ./node { Disk, Node, Offer, OfferOutcome, Policy, Request, past_months_kept }
+import ./node {
+  Disk, Node, Offer, OfferOutcome, Policy, RefundOutcome, RefundRequest, Request, past_months_kept,
+}
 import ./readers { Identity }
 import ./records { Record, a_longer_log_implies_more, are_joined, follows_from, was_granted }
 
@@ -155,6 +157,22 @@ pub fn Cluster.give(edit self, region: Region, offer: Offer) -> OfferOutcome? {
 
   outcome = if edit @machines[region] is :up(running) {
     some(running.node.give(offer))
+  } else {
+    none
+  }
+
+  proof growth_opens_no_gap(old @machines, @machines)
+  outcome
+}
+
+// Returns none while the region is down.
+pub fn Cluster.refund(edit self, region: Region, request: RefundRequest) -> RefundOutcome? {
+  // A region that's up always answers, and never needs the network.
+  claim (result is not none) == (old @machines[region] is :up(_))
+  claim identical(@network, old @network)
+
+  outcome = if edit @machines[region] is :up(running) {
+    some(running.node.refund(request))
   } else {
     none
   }

@@ -22,6 +22,7 @@ pub type Step =
   | read(Region, Read)
   | share(Region, LinkName, Article)
   | give(Region, Give)
+  | refund(Region, Identity, Article)
   | sign_in(Region, browser: Identity, account: Identity)
   | network(Faults)
   | split(sides: List<List<Region>>)
@@ -123,6 +124,8 @@ fn Parser.parse_step(edit self, words: [Str]) -> Step {
         article: Article(article),
       })
     }
+    ["refund", region, identity, article] =>
+      :refund(@region(region), Identity(identity), Article(article))
     ["sign-in", region, browser, account] => {
       if not is_browser(Identity(browser)) or is_browser(Identity(account)) {
         fail Mistake { problem: "a browser's name begins with anon-, and an account's doesn't" }
@@ -238,6 +241,7 @@ table usage(command: Str) -> Str? {
   "read"      => "read REGION READER ARTICLE [via LINK]"
   "share"     => "share REGION LINK ARTICLE"
   "give"      => "give REGION READER LINK ARTICLE"
+  "refund"    => "refund REGION READER ARTICLE"
   "sign-in"   => "sign-in REGION BROWSER ACCOUNT"
   "network"   => "network [delay LOW..HIGH] [loss N%] [repeats N%]"
   "split"     => "split REGION... [| REGION...]..."

@@ -32,6 +32,7 @@ test "each kind of step" {
   expect step("read north ann tides") == :read(2, Read { identity: ann, article: tides })
   expect step("give west ann pass tides")
     == :give(1, Give { identity: ann, link_name: LinkName("pass"), article: tides })
+  expect step("refund west ann tides") == :refund(1, ann, tides)
   expect step("sign-in west anon-1 ann") == :sign_in(1, Identity("anon-1"), ann)
   expect step("network repeats 5% delay 0..4 loss 100%")
     == :network(Faults { min_delay: 0, max_delay: 4, loss: 100, repeats: 5 })
@@ -51,6 +52,7 @@ test "a mistake is reported with its line" {
   expect problem("dance") == "2: dance isn't a step"
   expect problem("read east ann") == "2: expected: read REGION READER ARTICLE [via LINK]"
   expect problem("give east pass tides") == "2: expected: give REGION READER LINK ARTICLE"
+  expect problem("refund east ann") == "2: expected: refund REGION READER ARTICLE"
   expect problem("read south ann tides") == "2: south isn't a region"
   expect problem("read east \u{1b}ann tides") == "2: it has a control character"
   expect problem("read east ann tides via pass") == "2: no earlier line shares a link called pass"

@@ -6,7 +6,7 @@ import ./gift_links { GiftLink, LinkName }
 import ./history { Article }
 import ./months { Month }
 import ./network { Faults, Region }
-import ./node { Node, Offer, OfferOutcome, Policy, Request }
+import ./node { Node, Offer, OfferOutcome, Policy, RefundOutcome, RefundRequest, Request }
 import ./readers { Identity }
 import ./report
 import ./scenario { Give, Read, Scenario, Step }
@@ -64,6 +64,7 @@ fn Simulation.run(edit self, step: Step) -> Text {
     :read(region, read) => @line(region, @read(region, read))
     :share(region, link_name, article) => @line(region, @share(region, link_name, article))
     :give(region, give) => @line(region, @give(region, give))
+    :refund(region, identity, article) => @line(region, @refund(region, identity, article))
     :sign_in(region, browser, account) => @line(region, @sign_in(region, browser, account))
     :crash(region) =>
       @line(region, if @cluster.crash(region) { "crashes" } else { "is already down" })
@@ -158,6 +159,22 @@ fn Simulation.give(edit self, region: Region, give: Give) -> Text {
   "{action}: {describe_outcome(outcome)}, {report.links_to_give(node, identity)}"
 }
 
+fn Simulation.refund(edit self, region: Region, identity: Identity, article: Article) -> Text {
+  // The region is told the reader's own account, and no other.
+  claim before Cluster.refund(_, _, sent) {
+    sent.identity == identity and sent.account == (old @accounts).get(identity)
+  }
+
+  @visitors.add(identity)
+  action = "{identity} asks for a refund of {article}"
+  request = RefundRequest { identity, article, account: @accounts.get(identity) }
+  outcome = @cluster.refund(region, request) else return unanswered(action)
+  node = @cluster.running(region)
+  if request.account is some(account) { @audit.see_sign_in(node.month, identity, account) }
+  if outcome == :refunded { @audit.see_refund(node.month, identity, article) }
+  "{action}: {describe_refund(outcome)}, {report.balance(node, identity)}"
+}
+
 fn Simulation.sign_in(edit self, region: Region, browser: Identity, account: Identity) -> Text {
   @visitors.extend([browser, account])
   action = "{browser} signs in as {account}"
@@ -212,6 +229,11 @@ table describe_outcome(outcome: OfferOutcome) -> Str {
   :not_signed_in => "not signed in"
   :not_opened    => "not opened"
   :refused       => "refused"
+}
+
+table describe_refund(outcome: RefundOutcome) -> Str {
+  :refunded    => "refunded"
+  :not_charged => "not charged"
 }
 
 table describe_problem(problem: LinkProblem) -> Str {
