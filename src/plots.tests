@@ -15,6 +15,7 @@ pub type Event =
   | read(Visit)
   | share(Place, link: Int, Story)
   | give(Place, Visitor, link: Int, Story)
+  | refund(Place, Visitor, Story)
   | sign_in(Place, Browser, Account)
   | network(Weather)
   | split(sides: List<List<Place>>)
@@ -40,6 +41,7 @@ fn Event.line(self) -> Text {
     :share(place, link, story) => "share {place.name} link-{link} {story.name}"
     :give(place, visitor, link, story) =>
       "give {place.name} {visitor.identity()} link-{link} {story.name}"
+    :refund(place, visitor, story) => "refund {place.name} {visitor.identity()} {story.name}"
     :sign_in(place, browser, account) => "sign-in {place.name} anon-{browser.name} {account.name}"
     :network(weather) => "network delay {weather.min_delay}..{weather.max_delay} loss {weather.loss}% repeats {weather.repeats}%"
     :split(sides) => "split {name_sides(sides)}"
@@ -63,8 +65,9 @@ pub fn name_sides(sides: [List<Place>]) -> Text { sides.map(side => names(side))
 // A steady network has exact delays, and loses all or nothing, so a model can follow each message.
 pub type Climate = steady | erratic
 
-// A plot about giving has the other steps too, but fewer of them.
-pub type Theme = reading | giving
+// A plot about giving has the other steps too, but fewer of them. One about refunding adds to
+// those.
+pub type Theme = reading | giving | refunding
 
 type Author { rng: random.Rng, climate: Climate, month_count: Int, links: List<Story> = [] }
 
@@ -76,6 +79,8 @@ pub fn draw(seed: u64, event_count: Size, climate: Climate, theme: Theme) -> Plo
   while events.size < event_count {
     if theme == :giving and author.rng.chance(0.15) {
       events += author.gift()
+    } else if theme == :refunding and author.rng.chance(0.25) {
+      events += if author.rng.chance(0.15) { author.gift() } else { author.mistake() }
     } else {
       events.push(author.event())
     }
@@ -109,6 +114,28 @@ fn Author.gift(edit self) -> List<Event> {
     events.push(:read(Visit { place, visitor, story, link: @links.size - 1 }))
   }
 
+  events
+}
+
+// Someone asks for a refund of what they may have read, and may ask for it, or read it, elsewhere.
+fn Author.mistake(edit self) -> List<Event> {
+  visit = @visit(pick(edit @rng, Place.all))
+  elsewhere = pick(edit @rng, Place.all)
+  var events = List<Event>()
+
+  // Reading in every region at once can put them well over the limit.
+  if @rng.chance(0.4) {
+    for place in Place.all {
+      events.push(:read(Visit { ..visit, place, story: Story.all[Int(place)], link: none }))
+    }
+
+    events.push(:wait(2))
+  }
+
+  if @rng.chance(0.5) { events.push(:read(visit)) }
+  events.push(:refund(visit.place, visit.visitor, visit.story))
+  if @rng.chance(0.3) { events.push(:read(Visit { ..visit, place: elsewhere })) }
+  if @rng.chance(0.3) { events.push(:refund(elsewhere, visit.visitor, visit.story)) }
   events
 }
 

@@ -223,3 +223,18 @@ test "the drawn scenarios often reach each outcome of giving" {
     expect outputs.count(output => output.contains(outcome)) >= 10
   }
 }
+
+test "the drawn scenarios often reach each outcome of a refund" {
+  outputs = drawn_outputs(each(Climate.all), :refunding)
+  for outcome in [
+    "refunded, 1 left",
+    "refunded, 0 left in",
+    "refunded, 0 left (1 over)",
+    "not charged",
+    "refund of tides: no answer",
+    "[extra]",
+    "[for lack of news]",
+  ] {
+    expect outputs.count(output => output.contains(outcome)) >= 10
+  }
+}

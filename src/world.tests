@@ -72,6 +72,7 @@ pub fn World.run(edit self, event: Event) -> Text {
     :read(visit) => @say(visit.place.name, @read(visit))
     :share(place, link, story) => @say(place.name, @share(place, link, story))
     :give(place, visitor, link, story) => @say(place.name, @give(place, visitor, link, story))
+    :refund(place, visitor, story) => @say(place.name, @refund(place, visitor, story))
     :sign_in(place, browser, account) => @say(place.name, @sign_in(place, browser, account))
     :set_clocks(month, places) =>
       places.map(place => @say(place.name, @set_clock(place, month))).join("")
@@ -221,6 +222,18 @@ fn World.give(edit self, place: Place, visitor: Visitor, link: Int, story: Story
   left = @gifts - model.links_made(in_month(@offices[Int(place)].known, month), visitor)
   to_give = if left >= 0 { "{left} to give" } else { "0 to give ({-left} over)" }
   "{action}: {outcome}, {to_give} in {month_names[month]}"
+}
+
+fn World.refund(edit self, place: Place, visitor: Visitor, story: Story) -> Text {
+  @visitors.add(visitor)
+  action = "{visitor.identity()} asks for a refund of {story.name}"
+  if not @offices[Int(place)].is_up { return "{action}: {no_answer}" }
+
+  _ = @join_account(place, visitor)
+  office = @offices[Int(place)]
+  is_charged = model.charged(in_month(office.known, office.month), visitor).has(story)
+  if is_charged { @record(place, :opened(visitor, story, :refund)) }
+  "{action}: {if is_charged { "refunded" } else { "not charged" }}, {@balance(place, visitor)}"
 }
 
 fn World.sign_in(edit self, place: Place, browser: Browser, account: Account) -> Text {
