@@ -52,6 +52,15 @@ test "a give can't use the name of a shared link" with scenarios {
   })
 }
 
+test "a refund has to name its article" with scenarios {
+  with_tool(() => {
+    expect run_command("play", input: "regions east west\nrefund east ann\n") == CommandResult {
+      exit_code: 1,
+      stderr: "paywall: line 2: expected: refund REGION READER ARTICLE\n",
+    }
+  })
+}
+
 test "a clock that goes back takes nothing away" with scenarios {
   with_tool(() => {
     output = output_of("regions east\nread east ann tides\nmonth 2026-12\nread east ann tides")

@@ -130,6 +130,51 @@ test "one month's free places don't make up for another's excess, even once both
   expect output.contains("  pass to tides, by ann in 2027-01: 4 taken (1 over)\n")
 }
 
+const ann_is_refunded = "read east ann tides\nrefund east ann tides\n"
+
+test "a refunded article opens for free with no credit left, after a crash and elsewhere" {
+  between = each("read east", "crash east\nrestart east\nread east", "wait 2\nread west")
+  expect output_of("{ann_is_refunded}read east ann vote\n{between} ann tides")
+    .contains("ann reads tides: opened again for free, 0 left in 2027-01\n")
+}
+
+test "a refund also undoes the charge that a region makes before it hears, which isn't extra" {
+  output = output_of("split east\n{ann_is_refunded}read east ann vote\nread west ann tides")
+  expect output.contains("west     ann reads tides: opened for a credit, 0 left in 2027-01\n")
+  expect output.contains("2027-01        1       0  0 left     ann\n")
+}
+
+test "a refund leaves another name's charge alone, until the two are one reader" {
+  both_paid = "read east anon-1 tides\n{ann_is_refunded}"
+  expect output_of(both_paid).contains("2027-01        1       0  0 left     anon-1\n")
+  expect output_of("{both_paid}sign-in east anon-1 ann\nrefund east anon-1 tides")
+    .contains("anon-1 asks for a refund of tides: not charged, 1 left in 2027-01\n")
+}
+
+test "a refund by a region whose clock is behind leaves this month's charge" {
+  output = output_of("month 2027-02 west\nread west ann tides\nwait 2\n{ann_is_refunded}")
+  expect output.contains("2027-01        0       0  1 left     ann\n")
+  expect output.contains("2027-02        1       0  0 left     ann\n")
+}
+
+test "a refund lists its reader even at a region that's down, and joins nothing there" {
+  output = output_of(
+    "sign-in east anon-1 ann\nmonth 2027-03\ncrash east\nrefund east anon-1 tides\nrefund east bob tides"
+  )
+  expect output.contains("1 left     anon-1\n") and output.contains("1 left     bob\n")
+}
+
+test "the count of extras hears of the join in a refund that finds no charge" {
+  joined =
+    "sign-in east anon-1 bob\nmonth 2027-02\nrefund east anon-1 tides\nsign-in east anon-1 ann"
+  expect totals_of("{joined}\nread east ann tides\nread west bob vote") == totals(0, 1, 0)
+}
+
+test "a refund that finds no charge counts for nothing in the marks" {
+  expect totals_of("read east ann tides\nrefund west ann tides\nread west ann vote")
+    == totals(0, 1, 0)
+}
+
 type EventCount = Int where 0 <= it <= 150
 
 // Leaves out what the model doesn't work out: padding, the time taken to settle, and the traffic.

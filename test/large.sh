@@ -64,3 +64,16 @@ awk 'BEGIN {
 grep -q 'late reads tides via l0 (link is full)' out
 grep -qx 'Gift links given: 20000' out
 grep -qx '  l0 to tides, by ann in 2027-01: 10001 taken' out
+
+# One reader pays for 40,000 articles, and has all but one refunded on both sides of a split.
+awk 'BEGIN {
+  print "regions east west"
+  print "allowance 40000"
+  for (i = 0; i < 40000; i++) print "read east ann a" i
+  print "wait 2"
+  print "split east"
+  for (i = 1; i < 40000; i++) { print "refund east ann a" i; print "refund west ann a" i }
+  print "crash east"
+}' | "$PROGRAM" play > out
+test "$(grep -c ': refunded, ' out)" = 79998
+grep -q '^2027-01  *1  *0  39999 left' out
