@@ -62,7 +62,20 @@ pub fn History.absorb(edit self, other: History) {
     @is_free(article) == ((old self).is_free(article) or other.is_free(article))
   }
 
-  for article in other.charged { @add(article, :credit) }
-  for article in other.refunded { @add(article, :refund) }
-  for article in other.gifted { @add(article, :gift) }
+  @add_all(other.charged, :credit)
+  @add_all(other.refunded, :refund)
+  @add_all(other.gifted, :gift)
+}
+
+fn History.add_all(edit self, articles: Set<Article>, payment: Payment) {
+  claim every each: Article { @has(each) == ((old self).has(each) or articles.has(each)) }
+  claim every each: Article {
+    @gifted.has(each) == ((old @gifted).has(each) or (articles.has(each) and payment == :gift))
+  }
+
+  claim every each: Article {
+    @is_free(each) == ((old self).is_free(each) or (articles.has(each) and payment != :credit))
+  }
+
+  for article in articles { @add(article, payment) }
 }

@@ -6,8 +6,8 @@ import ./gift_links { GiftKey, GiftLink, LinkName, Terms }
 import ./history { Article }
 import ./ledger {
   Ledger, a_pool_gives_together, a_pool_is_charged_together, a_sign_in_pools,
-  knowing_the_log_is_enough, ledgers_agree, ledgers_agree_on_giving, only_a_gift_frees_a_credit,
-  pools_are_charged_alike,
+  knowing_the_log_is_enough, ledgers_agree, ledgers_agree_on_giving,
+  only_a_free_article_returns_a_credit, pools_are_charged_alike,
 }
 import ./months { Month }
 import ./readers { Identity, is_browser }
@@ -166,10 +166,10 @@ pub fn Node.open(edit self, request: Request) -> Answer {
   }
 
   // A browser never pays for what its account has, or spends a credit that its account lacks. An
-  // account that had none left can only get one back by a gift that the browser has had.
+  // account that had none left can only get one back by a gift or a refund that the browser had.
   claim if before.can_read(account, article) { verdict == :reopened or verdict == :gifted }
   claim if verdict == :charged and before.credits_used(account) >= old @policy.allowance {
-    any what in before.charged(account) { before.is_gifted(identity, what) }
+    any what in before.charged(account) { before.is_free(identity, what) }
   }
 
   // Nobody loses an article. A charge is one that the two had this month, or the verdict admits to.
@@ -208,6 +208,15 @@ pub fn Node.open(edit self, request: Request) -> Answer {
     }
   }
 
+  claim every who: Identity, what: Article {
+    if @current().is_free(who, what) and not before.is_free(who, what) {
+      before.is_either(who, identity, account)
+        and (before.is_free(identity, what)
+          or before.is_free(account, what)
+          or (verdict == :gifted and what == article))
+    }
+  }
+
   // A request costs one credit at most, and never one that the reader doesn't have.
   claim if verdict == :charged {
     @current().credits_used(identity) == used_before + 1
@@ -231,7 +240,7 @@ pub fn Node.open(edit self, request: Request) -> Answer {
   if request.account is some(signed_in_as) { @sign_in(request.identity, signed_in_as) }
   spec joined = @ledgers[@month]
   proof a_pool_is_charged_together(joined, before, identity, account)
-  proof only_a_gift_frees_a_credit(before, identity, account)
+  proof only_a_free_article_returns_a_credit(before, identity, account)
   prove every a: Identity, b: Identity {
     joined.is_same_reader(a, b)
       == (before.is_same_reader(a, b)
@@ -285,6 +294,12 @@ fn Node.answer(edit self, request: Request) -> Answer {
 
   claim every who: Identity, what: Article {
     if @current().is_gifted(who, what) and not before.is_gifted(who, what) {
+      verdict == :gifted and what == article and before.is_same_reader(who, identity)
+    }
+  }
+
+  claim every who: Identity, what: Article {
+    if @current().is_free(who, what) and not before.is_free(who, what) {
       verdict == :gifted and what == article and before.is_same_reader(who, identity)
     }
   }

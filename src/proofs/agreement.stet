@@ -59,6 +59,10 @@ proof fn knows_what_follows(ledger: Ledger, log: [Record]) {
   }
 
   claim every identity: Identity, article: Article {
+    if was_granted(log, identity, article, :refund) { ledger.is_free(identity, article) }
+  }
+
+  claim every identity: Identity, article: Article {
     if was_granted(log, identity, article, :gift) { ledger.is_gifted(identity, article) }
   }
 

@@ -49,12 +49,13 @@ pub proof fn a_pool_gives_together(after: Ledger, before: Ledger, a: Identity, b
   pigeonhole(together.keys(), link => link, after.links_by(a).keys())
 }
 
-// Joining `a` leaves `b` with no fewer charges, unless `a` was given something that `b` paid for.
-pub proof fn only_a_gift_frees_a_credit(ledger: Ledger, a: Identity, b: Identity) {
+// Joining `a` leaves `b` with no fewer charges, unless `a` has for free something that `b` paid
+// for.
+pub proof fn only_a_free_article_returns_a_credit(ledger: Ledger, a: Identity, b: Identity) {
   claim ledger.charged_together(a, b).size() >= ledger.credits_used(b)
-    or any article in ledger.charged(b) { ledger.is_gifted(a, article) }
+    or any article in ledger.charged(b) { ledger.is_free(a, article) }
 
-  if every article in ledger.charged(b) { not ledger.is_gifted(a, article) } {
+  if every article in ledger.charged(b) { not ledger.is_free(a, article) } {
     pigeonhole(ledger.charged(b).keys(), article => article, ledger.charged_together(a, b).keys())
   }
 }
