@@ -1,5 +1,5 @@
 // The rules that one region's paywall follows. A node never waits for another.
-part proofs/answers
+part proofs/answers, proofs/refunding
 
 import ./access { Answer, LinkStatus }
 import ./gift_links { GiftKey, GiftLink, LinkName, Terms }
@@ -11,7 +11,9 @@ import ./ledger {
 }
 import ./months { Month }
 import ./readers { Identity, is_browser }
-import ./records { Grant, LinkUse, Record, Role, a_longer_log_implies_more, follows_from }
+import ./records {
+  Grant, LinkUse, Record, Role, a_log_implies_its_records, a_longer_log_implies_more, follows_from,
+}
 
 // Last month is kept for the sake of regions whose clocks are behind.
 pub const past_months_kept = 1
@@ -418,12 +420,75 @@ fn Node.give_as(edit self, giver: Identity, offer: Offer) -> OfferOutcome {
 
 // A signed-in browser is first joined to its account, as for a read. The reader keeps the article.
 pub fn Node.refund(edit self, request: RefundRequest) -> RefundOutcome {
+  spec before = old @ledgers[@month]
+  spec identity = request.identity
+  spec account = request.account else identity
+  spec charged_before = before.charged_together(identity, account)
+
+  // Only a charge is refunded, and it gives back one credit. Any other request isn't kept.
+  claim (result == :refunded) == charged_before.has(request.article)
+  claim @current().credits_used(identity)
+    == charged_before.size() - if result == :refunded { 1 } else { 0 }
+  claim every what: Article {
+    @current().charged(identity).has(what) == (charged_before.has(what) and what != request.article)
+  }
+
+  claim if result == :not_charged and before.is_same_reader(identity, account) {
+    identical(@current(), before)
+  }
+
+  // The reader has just the articles and gifts that they had.
+  claim every what: Article {
+    @current().can_read(identity, what)
+      == (before.can_read(identity, what) or before.can_read(account, what))
+  }
+
+  claim every what: Article {
+    @current().is_gifted(identity, what)
+      == (before.is_gifted(identity, what) or before.is_gifted(account, what))
+  }
+
+  // Nothing changes for another reader, or in another month.
+  claim every who: Identity {
+    if not before.is_either(who, identity, account) {
+      @current().charged(who) == before.charged(who)
+    }
+  }
+
+  claim @changed_only(@month, old @ledgers)
+  claim @current().is_same_reader(identity, account)
+  claim @month == old @month and @current().covers(before)
+
   if request.account is some(signed_in_as) { @sign_in(request.identity, signed_in_as) }
+  proof a_pool_is_charged_together(@ledgers[@month], before, identity, account)
   @undo_charge(request.identity, request.article)
 }
 
 // Decides from the histories as they're joined now.
 fn Node.undo_charge(edit self, identity: Identity, article: Article) -> RefundOutcome {
+  spec before = old @ledgers[@month]
+
+  claim (result == :refunded) == before.charged(identity).has(article)
+  claim if result == :refunded {
+    @current().credits_used(identity) == before.credits_used(identity) - 1
+  } else {
+    identical(@current(), before)
+  }
+
+  claim every who: Identity, what: Article {
+    @current().charged(who).has(what)
+      == (before.charged(who).has(what)
+        and not (what == article and before.is_same_reader(who, identity)))
+  }
+
+  claim every who: Identity, what: Article {
+    @current().can_read(who, what) == before.can_read(who, what)
+      and @current().is_gifted(who, what) == before.is_gifted(who, what)
+  }
+
+  claim @month == old @month and @current().covers(before)
+  claim @changed_only(@month, old @ledgers)
+
   edit ledger = @ledgers[@month]
   if not ledger.can_read(identity, article) or ledger.is_free(identity, article) {
     return :not_charged

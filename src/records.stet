@@ -93,3 +93,13 @@ pub proof fn a_longer_log_implies_more(log: [Record], longer: [Record]) {
 
   if longer.size > log.size { a_longer_log_implies_more(log, longer[..longer.size - 1]) }
 }
+
+pub proof fn a_log_implies_its_records(log: [Record], record: Record) {
+  require log.has(record)
+
+  claim follows_from(log, record)
+
+  earlier = log[..log.size - 1]
+  a_longer_log_implies_more([], earlier)  // So everyone is joined to themselves.
+  if earlier.has(record) { a_log_implies_its_records(earlier, record) }
+}
