@@ -77,9 +77,7 @@ proof fn one_article_is_one_credit(was: Set<Article>, now: Set<Article>, article
 
   claim was.size - now.size == if now.has(article) == was.has(article) { 0 } else { 1 }
 
-  if now.has(article) == was.has(article) {
-    prove now == was
-  } else {
+  if now.has(article) != was.has(article) {
     pigeonhole(was.keys(), what => what, now.keys() + [article])
     pigeonhole(now.keys() + [article], what => what, was.keys())
   }
