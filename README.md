@@ -53,6 +53,7 @@ defaults.
 | `read REGION READER ARTICLE [via LINK]` | A browser or an account asks for an article. |
 | `share REGION LINK ARTICLE` | The newspaper makes a gift link with no limits, which later steps call LINK. |
 | `give REGION READER LINK ARTICLE` | A reader makes a gift link, within limits. No two links have the same name. |
+| `refund REGION READER ARTICLE` | The charge for an article is undone, and the reader keeps the article. |
 | `sign-in REGION BROWSER ACCOUNT` | Two histories are joined, and the browser stays signed in. A browser's name begins with `anon-`. |
 | `wait TICKS` | Time passes, and at each tick the nodes ask each other for news. No other step takes time. |
 | `network [delay 1..4] [loss 10%] [repeats 10%]` | Sets the faults. What's left out goes back to a delay of 1 tick, and 0%. |
@@ -62,9 +63,15 @@ defaults.
 | `show` | Prints each reader's allowance, as each region sees it now. |
 
 A browser remembers the account of its latest sign-in that was answered, and says so with every
-read or give. The region joins the two for its own month before it decides, and prints no line for
-that. Nothing else carries a join into another month. So until the browser reads, gives or signs in
-that month, `show` and the last tables list it apart from its account.
+read, give or refund. The region joins the two for its own month before it decides, and prints no
+line for that. Nothing else carries a join into another month. So until the browser does one of
+those or signs in that month, `show` and the last tables list it apart from its account.
+
+A `refund` prints `ann asks for a refund of tides: refunded, 1 left in 2027-01`, if the region knows
+that the article is using one of the reader's credits in its month. Otherwise it prints `not charged`
+in place of `refunded`, and the request isn't kept. The credit can be spent at once. The article
+opens again for free for the rest of the month, and the last tables count it under neither `charged`
+nor `gifted`. There's no limit on refunds, and `random` makes up none.
 
 A reader may make `gifts` links a month, to articles that they have that month, for no credit. A
 `give` prints `ann gives tides as pass: made, 1 to give in 2027-01`, or in place of `made`, the
@@ -91,27 +98,36 @@ minutes. A very long wait with as long a delay can run out of memory. A restart 
 region's records again.
 
 ## How it works
-A node (src/node.stet) keeps a ledger for each month: a log of grants, sign-ins, links and places,
-and an index of who has what. Credits are never counted down. They're the number of different
-articles that a reader's joined history has, less the gifts, so records can be merged in any order
-and any number of times. Links and places are counted in the same way. A reader's link carries its
-own name, giver and month under a signature, so a region can judge one that it has never heard of.
+A node (src/node.stet) keeps a ledger for each month: a log of grants, refunds, sign-ins, links and
+places, and an index of who has what. Credits are never counted down. They're the number of
+different articles that a reader's joined history has, less those that were gifted or refunded, so
+records can be merged in any order and any number of times. Links and places are counted in the same
+way. A reader's link carries its own name, giver and month under a signature, so a region can judge
+one that it has never heard of.
 Nodes fetch the parts of each other's logs that they haven't seen (src/gossip.stet).
 [NOTES.md](NOTES.md) has the rules, and the choices made where the spec is silent.
 
 ## What's proved, and what's tested
 Proved of a node, for any records in any order:
 - The credits that a reader has used are the different articles that they were granted that month,
-  under any joined browser or account, apart from those that they were given. So an article uses at
-  most one credit, and a gifted one uses none.
+  under any joined browser or account, apart from those that were gifted or refunded. So an article
+  uses at most one credit, and a gifted or refunded one uses none.
 - A request is refused exactly when the article is new to the reader, no gift link works for it,
   and the node knows of no credit left. It never costs a credit that the reader doesn't have there.
 - A request from a signed-in browser joins it to its account, whatever the answer, and is decided on
   what the two have between them that month. So it's never charged or refused for an article that
   the node knows the account has. It gets none for a credit if the account has none left, unless
-  joining gives one back, because the browser was given an article that the account had paid for.
-- A request joins nobody else, and gives no article or gift to any other reader. A sign-in pools
-  just what its two readers had, and leaves everyone else as they were. A merge makes up no record.
+  joining gives one back, because the browser had a gift or a refund of an article that the account
+  had paid for.
+- A request joins nobody else, and gives no article, gift or refund to any other reader. A sign-in
+  pools just what its two readers had, and leaves everyone else as they were. A merge makes up no
+  record.
+- A refund is made exactly when the article is using one of the reader's credits, once a signed-in
+  browser is joined. It leaves them one charge fewer, and the same articles and gifts. It changes no
+  other reader's charges. A request that finds no charge writes nothing if there's nobody to join.
+- A node that has refunded an article never has it charged again that month, so it can't refund it
+  twice. Merging any number of one reader's refunds of one article into a month's ledger gives that
+  reader one credit at most, and nobody else any.
 - A link is made exactly when the reader has an account, and the node knows that they have the
   article and one left to give, under any joined name. It's counted, and uses no credit or place.
 - A link with a good signature is ignored exactly when it's expired, the reader's own or full, as
@@ -119,18 +135,18 @@ Proved of a node, for any records in any order:
   count over the limit.
 - An expired link, or one that the node knows is the reader's own, gets the same decision and leaves
   the same records as no link.
-- No request, give, sign-in or merge takes away an article, a gift or a reader's place of the
-  current month. A node that restarts from its logs has the same month, and the same articles,
-  charges, gifts, joined names and counts of links and places in it.
-- Requests, gives, sign-ins and merged records change only their own month, and a new month starts
-  with only its own records. Last month is kept, and the months before it are dropped.
+- No request, give, refund, sign-in or merge takes away an article, a gift, a refund or a reader's
+  place of the current month. A node that restarts from its logs has the same month, and the same
+  articles, charges, gifts, refunds, joined names and counts of links and places in it.
+- Requests, gives, refunds, sign-ins and merged records change only their own month, and a new month
+  starts with only its own records. Last month is kept, and the months before it are dropped.
 
 Proved of the regions together, through any delays, repeats, losses, splits and crashes:
-- A region that's up answers a request or a give without using the network. It writes down each
-  article that it opens, and never refuses one that it has written down for that reader and month.
-  It writes down the join in a signed-in browser's request too.
+- A region that's up answers a request, a give or a refund without using the network. It writes down
+  each article that it opens, and never refuses one that it has written down for that reader and
+  month. It writes down the join in a signed-in browser's request too.
 - Only a sign-in at a region that's up changes which account a browser is signed in to, and it
-  always does. A read or a give tells the region that account, and no other.
+  always does. A read, a give or a refund tells the region that account, and no other.
 - No region goes back a month, or loses a record of a month that it still keeps. A running region is
   never behind its clock, and moves on only as far as that clock says.
 - Passing news on, crashing and restarting make up no record, and move none to another month.
@@ -140,20 +156,22 @@ Proved of the regions together, through any delays, repeats, losses, splits and 
   Two that are in the same month give a reader the same balance, and the same answer to a request.
   Two that have a month agree on its counts of each reader's links and each link's places.
 
-Proved of the count of extras, for the decisions and sign-ins that it's told of:
+Proved of the count of extras, for the decisions, refunds and sign-ins that it's told of:
 - An article is counted exactly when it was opened, and by all the records so far had no link that
   works and was new to a reader with no credit left. No read takes a reader beyond the allowance
   uncounted, unless it was charged though its link works by those records.
 - A refusal is put down to lack of news exactly when those records would have let the reader in.
+- A refund is added to those records, and changes neither count.
 
 The proofs stop there. They're about calls that return, so these are only tested:
 - That settling comes to an end, and that no scenario makes the program panic.
-- That each step reaches the right node and the count of extras, that the count hears of a browser's
-  join in a read or a give, that neither joins anything at a region that's down, that only a `month`
-  step sets a clock, that a node is handed just the news that it was sent, and all that's printed,
-  including the report's sums of places. Drawn scenarios with every kind of step, and clocks up to
-  four months apart, are compared line by line with a slow model (src/world.tests). Where delays and
-  losses are random, the model is told which records got through, and works out the rest.
+- That each step reaches the right node and the count of extras, that the count hears of just the
+  refunds that were made, and of a browser's join in a read, a give or a refund, that none of those
+  joins anything at a region that's down, that only a `month` step sets a clock, that a node is
+  handed just the news that it was sent, and all that's printed, including the report's sums of
+  places. Drawn scenarios with every kind of step, and clocks up to four months apart, are compared
+  line by line with a slow model (src/world.tests). Where delays and losses are random, the model is
+  told which records got through, and works out the rest.
 - That memory grows with the messages plus the records, however slow the network is.
 - The padding, the time taken to settle and the count of messages, on the two sample scenarios.
 - That a gift link is valid for just its own article, name, giver and month.
