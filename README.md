@@ -108,73 +108,82 @@ Nodes fetch the parts of each other's logs that they haven't seen (src/gossip.st
 [NOTES.md](NOTES.md) has the rules, and the choices made where the spec is silent.
 
 ## What's proved, and what's tested
-Proved of a node, for any records in any order:
-- The credits that a reader has used are the different articles that they were granted that month,
-  under any joined browser or account, apart from those that were gifted or refunded. So an article
-  uses at most one credit, and a gifted or refunded one uses none.
-- A request is refused exactly when the article is new to the reader, no gift link works for it,
-  and the node knows of no credit left. It never costs a credit that the reader doesn't have there.
-- A request from a signed-in browser joins it to its account, whatever the answer, and is decided on
-  what the two have between them that month. So it's never charged or refused for an article that
-  the node knows the account has. It gets none for a credit if the account has none left, unless
-  joining gives one back, because the browser had a gift or a refund of an article that the account
-  had paid for.
-- A request joins nobody else, and gives no article, gift or refund to any other reader. A sign-in
+A reader here means all the browsers and accounts that are joined in that month, so two people who
+sign in on one browser are one reader. A signed-in browser's read, give or refund joins it to its
+account first. Like any sign-in, that join can change the allowance of every name that it joins,
+even if the answer is `refused` or `not charged`.
+
+Proved of one node, by what it knows, for any records in any order:
+- The credits that a reader has used are the different articles that they opened that month, apart
+  from those that were gifted or refunded. So an article uses at most one credit, and a gifted or
+  refunded one uses none.
+- A read is refused exactly when the article is new to the reader, no gift link works for it, and
+  they have no credit left. It never costs a credit that the reader doesn't have at that node.
+- A signed-in browser's read is decided on what it and its account have between them that month. So
+  it's never charged or refused for an article that the account has. If the account has no credit
+  left, the browser can't spend one, unless it had a gift or a refund of an article that the account
+  paid for, which gives that credit back.
+- A read joins nobody else, and gives no article, gift or refund to any other reader. A sign-in
   pools just what its two readers had, and leaves everyone else as they were. A merge makes up no
   record.
-- A refund is made exactly when the article is using one of the reader's credits, once a signed-in
-  browser is joined. It leaves them one charge fewer, and the same articles and gifts. It changes no
-  other reader's charges. A request that finds no charge writes nothing if there's nobody to join.
-- A node that has refunded an article never has it charged again that month, so it can't refund it
-  twice. Merging any number of one reader's refunds of one article into a month's ledger gives that
-  reader one credit at most, and nobody else any.
-- A link is made exactly when the reader has an account, and the node knows that they have the
-  article and one left to give, under any joined name. It's counted, and uses no credit or place.
+- A refund is made exactly when the article is using one of the reader's credits. It leaves them one
+  charge fewer, and the same articles and gifts. It changes no other reader's charges. One that's
+  answered `not charged` leaves no record, apart from the browser's join.
+- Once a node has refunded an article, it never charges that reader for it again that month, so it
+  can't refund it twice. News of any number of one reader's refunds of one article gives that reader
+  one credit at most, and nobody else any.
+- A link is made exactly when the reader has an account, the article and a link left to give. It's
+  counted, and uses no credit or place.
 - A link with a good signature is ignored exactly when it's expired, the reader's own or full, as
-  above. A reader who needs a place takes one, and no link or place that a node gives out takes its
-  count over the limit.
-- An expired link, or one that the node knows is the reader's own, gets the same decision and leaves
-  the same records as no link.
-- No request, give, refund, sign-in or merge takes away an article, a gift, a refund or a reader's
+  above. A reader who needs a place takes one.
+- A node makes no link and gives out no place beyond the limit, by its own count. Regions that
+  haven't heard from each other can still go over it between them.
+- An expired link, or the reader's own, gets the same decision and leaves the same records as no
+  link.
+- No read, give, refund, sign-in or merge takes away an article, a gift, a refund or a reader's
   place of the current month. A node that restarts from its logs has the same month, and the same
   articles, charges, gifts, refunds, joined names and counts of links and places in it.
-- Requests, gives, refunds, sign-ins and merged records change only their own month, and a new month
+- Reads, gives, refunds, sign-ins and merged records change only their own month, and a new month
   starts with only its own records. Last month is kept, and the months before it are dropped.
 
 Proved of the regions together, through any delays, repeats, losses, splits and crashes:
-- A region that's up answers a request, a give or a refund without using the network. It writes down
+- A region that's up answers a read, a give or a refund without using the network. It writes down
   each article that it opens, and never refuses one that it has written down for that reader and
-  month. It writes down the join in a signed-in browser's request too.
+  month. It writes down the join in a signed-in browser's read too.
 - Only a sign-in at a region that's up changes which account a browser is signed in to, and it
   always does. A read, a give or a refund tells the region that account, and no other.
 - No region goes back a month, or loses a record of a month that it still keeps. A running region is
   never behind its clock, and moves on only as far as that clock says.
 - Passing news on, crashing and restarting make up no record, and move none to another month.
-- News never leaves a gap. For each month that both keep, a region knows every record of another's
-  log up to the place that it has noted, even if either crashed while the news was on its way.
-- Once they have settled, each region knows all that the others do of the months that it keeps.
-  Two that are in the same month give a reader the same balance, and the same answer to a request.
-  Two that have a month agree on its counts of each reader's links and each link's places.
+- A region never skips a record as it catches up with another on a month that both keep, even if
+  either crashed while the news was on its way.
+- After the last step, once the regions have settled, each knows all that the others do of the
+  months that it keeps. Two that are in the same month give a reader the same balance, and the same
+  answer to a read. Two that have a month agree on how many links each reader made in it, and how
+  many places each link gave out. That news spreads earlier, during a `wait`, is only tested.
 
-Proved of the count of extras, for the decisions, refunds and sign-ins that it's told of:
-- An article is counted exactly when it was opened, and by all the records so far had no link that
-  works and was new to a reader with no credit left. No read takes a reader beyond the allowance
-  uncounted, unless it was charged though its link works by those records.
+Proved of the count of extras, which has the records that every region has made so far:
+- An opened article is counted exactly when those records would have refused it: it was new to the
+  reader, no link worked for it, and they had no credit left.
+- A charge that takes a reader over the limit is counted, unless those records say that its link
+  should have worked. A join that takes them over isn't counted, even when it's part of a read.
 - A refusal is put down to lack of news exactly when those records would have let the reader in.
 - A refund is added to those records, and changes neither count.
 
-The proofs stop there. They're about calls that return, so these are only tested:
+The proofs stop there, and say nothing of a run that panics or never ends. These are only tested:
 - That settling comes to an end, and that no scenario makes the program panic.
-- That each step reaches the right node and the count of extras, that the count hears of just the
-  refunds that were made, and of a browser's join in a read, a give or a refund, that none of those
-  joins anything at a region that's down, that only a `month` step sets a clock, that a node is
-  handed just the news that it was sent, and all that's printed, including the report's sums of
-  places. Drawn scenarios with every kind of step, and clocks up to four months apart, are compared
-  line by line with a slow model (src/world.tests). Where delays and losses are random, the model is
-  told which records got through, and works out the rest.
+- The code between the scenario and the proved rules:
+  - Each step reaches the right node, a node is handed just the news that it was sent, and only a
+    `month` step sets a clock.
+  - The count of extras hears of just the reads, refunds and joins that happened.
+  - Nothing is joined at a region that's down.
+- All that's printed, including which extras were "during splits", and the report's sums of places.
+  Drawn scenarios with every kind of step, and clocks up to four months apart, are compared line by
+  line with a slow model (src/world.tests). Where delays and losses are random, the model is told
+  which records got through, and works out the rest.
 - That memory grows with the messages plus the records, however slow the network is.
 - The padding, the time taken to settle and the count of messages, on the two sample scenarios.
-- That a gift link is valid for just its own article, name, giver and month.
+- That a link's signature is good for its own article, name, giver and month, and for no others.
 - The network's timing and rates of faults, the reading of scenarios and the exit codes.
 
 The disk is simulated too. A crash comes between steps, and never tears or loses a write. The proofs
