@@ -61,6 +61,15 @@ test "a refund has to name its article" with scenarios {
   })
 }
 
+test "a # just after a number is a mistake, and no comment" with scenarios {
+  with_tool(() => {
+    expect run_command("play", input: "regions east west\nwait 2#later\n") == CommandResult {
+      exit_code: 1,
+      stderr: "paywall: line 2: 2#later isn't a number from 0 to 4294967295\n",
+    }
+  })
+}
+
 test "a clock that goes back takes nothing away" with scenarios {
   with_tool(() => {
     output = output_of("regions east\nread east ann tides\nmonth 2026-12\nread east ann tides")
