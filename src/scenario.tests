@@ -96,3 +96,67 @@ test "a message names what's wrong with a value that's cut short at either end" 
     }
   }
 }
+
+// Any character can be drawn, and those that mean something elsewhere in a scenario often are.
+type Letter = hash | bar | dot | percent | other(Char)
+
+// Leaves out spaces and control characters, which no name has.
+fn spell(letters: [Letter]) -> Text {
+  var text = ""
+  for letter in letters {
+    char: Char = match letter {
+      :hash => '#'
+      :bar => '|'
+      :dot => '.'
+      :percent => '%'
+      :other(other) => other
+    }
+
+    if not char.is_space() and not char.is_unsafe_to_print() { text.push_char(char) }
+  }
+
+  text
+}
+
+// Lines of words that use a name in each place that takes one, and what they mean.
+fn script_with_names_ending_in(letters: [Letter]) -> (List<List<Text>>, Scenario) {
+  ending = spell(letters)
+  (region, link, story) = ("east{ending.replace("|", "")}", "pass{ending}", "story{ending}")
+  (browser, account) = ("anon-{ending}", "ann{ending}")
+  lines: List<List<Text>> = [
+    ["regions", region, "west"],
+    ["share", region, link, story],
+    ["read", region, account, story, "via", link],
+    ["give", region, account, "my-{link}", story],
+    ["refund", region, account, story],
+    ["sign-in", region, browser, account],
+    ["month", "2027-02", region, "west"],
+    ["split", region, "|", "west"],
+    ["crash", region],
+    ["restart", region],
+  ]
+
+  (identity, article) = (Identity(account), Article(story))
+  steps: List<Step> = [
+    :share(0, LinkName(link), article),
+    :read(0, Read { identity, article, link_name: LinkName(link) }),
+    :give(0, Give { identity, link_name: LinkName("my-{link}"), article }),
+    :refund(0, identity, article),
+    :sign_in(0, Identity(browser), identity),
+    :set_clocks(2027 * 12 + 1, [0, 1]),
+    :split([[0], [1]]),
+    :crash(0),
+    :restart(0),
+  ]
+
+  (lines, Scenario { regions: [region, "west"], steps })
+}
+
+test "every name is played as it's written, and no comment is" (
+  letters: List<Letter>,
+  remark: List<Letter>?,
+) {
+  (lines, meaning) = script_with_names_ending_in(letters)
+  comment = if remark is some(said) { " #{spell(said)} west" } else { "" }
+  expect parse(lines.map(words => "{words.join(" ")}{comment}\n").join("")) == meaning
+}
