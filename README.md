@@ -44,9 +44,11 @@ the scenario, 2 for a wrong option or a file that can't be read, and 3 if output
 pipe, as with `| head`, ends it quietly with 141.
 
 ## Scenarios
-A scenario has one step on each line, and `#` begins a comment. It starts with `regions NAME...`,
-and may then set `allowance 3`, `gifts 2`, `places 3`, `seed 1` and `start 2027-01`, which are the
-defaults.
+A scenario has one step on each line. It starts with `regions NAME...`, and may then set
+`allowance 3`, `gifts 2`, `places 3`, `seed 1` and `start 2027-01`, which are the defaults.
+
+A `#` at the start of a word begins a comment, to the end of the line. Anywhere else it's part of
+the word, so `story#1` is a name and `wait 2#later` is a mistake.
 
 | Step | What happens |
 |-|-|

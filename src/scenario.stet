@@ -50,8 +50,19 @@ pub fn parse(text: Str) -> Scenario {
 
 const regions_come_first = "a scenario begins with its regions, as in: regions east west"
 
+// The words before any comment, which begins with a # at the start of a word.
+fn words_of(line: Str) -> List<Str> {
+  var words = List<Str>()
+  for word in line.words() {
+    if word.starts_with("#") { break }
+    words.push(word)
+  }
+
+  words
+}
+
 fn Parser.add_line(edit self, line: Str) {
-  words = line.cut('#').0.words().list()
+  words = words_of(line)
   if words.is_empty() { return }
   if words.any(word => word.chars.any(char => char.is_unsafe_to_print())) {
     fail Mistake { problem: "it has a control character" }
