@@ -61,3 +61,32 @@ test "a # begins a comment only at the start of a word" {
       """,
   )
 }
+
+test "a no-break space after a name makes no second reader" {
+  expect_to_print(
+    """
+      regions east west
+      allowance 1
+      read east ann tides
+      read east ann\u{a0} vote
+      \u{3000}read\u{2003}east\u{202f}ann\u{a0}tides\u{a0}# pasted
+      \u{a0}
+      """,
+    """
+      Readers get 1 free article a month.
+
+      t=0    east     ann reads tides: opened for a credit, 0 left in 2027-01
+      t=0    east     ann reads vote: refused, 0 left in 2027-01
+      t=0    east     ann reads tides: opened again for free, 0 left in 2027-01
+      t=5    network  settles: every region is up, and has heard from the others
+
+      month    charged  gifted  allowance  reader
+      2027-01        1       0  0 left     ann
+
+      Extra articles given away during splits: 0
+      Extra articles given away while news was on its way: 0
+      Refusals for lack of news: 0
+      Messages: 8 sent, 0 repeated, 0 lost
+      """,
+  )
+}
