@@ -1,3 +1,6 @@
+import random
+import ./samples { pick }
+
 fn step(line: Str) -> Step { parse("regions east west north\n{line}").steps[0] }
 
 fn problem(lines: Str) -> Text {
@@ -159,4 +162,65 @@ test "every name is played as it's written, and no comment is" (
   (lines, meaning) = script_with_names_ending_in(letters)
   comment = if remark is some(said) { " #{spell(said)} west" } else { "" }
   expect parse(lines.map(words => "{words.join(" ")}{comment}\n").join("")) == meaning
+}
+
+const spaces: Str = " \t\u{c}\u{a0}\u{1680}\u{2000}\u{2001}\u{2002}\u{2003}\u{2004}\u{2005}\u{2006}\u{2007}\u{2008}\u{2009}\u{200a}\u{202f}\u{205f}\u{3000}"
+
+fn draw_spaces(edit rng: random.Rng, at_least: Int) -> Text {
+  var text = ""
+  for _ in 0..rng.between(at_least, 2) { text.push_char(pick(edit rng, spaces.char_list())) }
+  text
+}
+
+// Writes the words with any spaces around them, and perhaps a comment.
+fn draw_line(edit rng: random.Rng, words: [Text]) -> Text {
+  var line = draw_spaces(edit rng, at_least: 0)
+  for at, word in words + pick(edit rng, comments) {
+    if at > 0 { line += draw_spaces(edit rng, at_least: 1) }
+    line += word
+  }
+
+  line + draw_spaces(edit rng, at_least: 0)
+}
+
+const comments: List<List<Text>> = [[], [], ["#"], ["#west"], ["#", "crash", "west"]]
+
+test "the kind of space never changes what's played" (letters: List<Letter>, seed: u64) {
+  (lines, meaning) = script_with_names_ending_in(letters)
+  var rng = random.new(seed), text = ""
+  for words in lines {
+    while rng.chance(0.3) { text += "{draw_line(edit rng, [])}\n" }
+    text += "{draw_line(edit rng, words)}\n"
+  }
+
+  expect parse(text) == meaning
+}
+
+fn expect_to_be_a_space_a_mistake_or_kept(char: Char) {
+  if char is '\n' | '\r' { return }
+
+  line = "read east ann{char} tides{char}"
+  if char.is_unsafe_to_print() and not spaces.chars.any(space => space == char) {
+    expect problem(line) == "2: it has a control character"
+    return
+  }
+
+  kept = if spaces.chars.any(space => space == char) { "" } else { "{char}" }
+  expect step(line)
+    == :read(0, Read { identity: Identity("ann{kept}"), article: Article("tides{kept}") })
+}
+
+test "each character after a name is one of the spaces, a mistake, or part of the name" {
+  // This goes past the last of Unicode's spaces.
+  for code in 0..0x3100 {
+    expect_to_be_a_space_a_mistake_or_kept(Char.of(u32(code)) else panic("it's no surrogate"))
+  }
+
+  for char in "\u{feff}\u{fffd}\u{1f4f0}".chars { expect_to_be_a_space_a_mistake_or_kept(char) }
+}
+
+test "a control character is a mistake, even one that Unicode counts as a space" {
+  control = each("\u{b}", "\u{85}", "\u{2028}", "\u{2029}")
+  expect problem(each("heal{control}", "heal{control}# note", "heal {control}# note"))
+    == "2: it has a control character"
 }
