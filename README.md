@@ -50,6 +50,14 @@ A scenario has one step on each line. It starts with `regions NAME...`, and may 
 A `#` at the start of a word begins a comment, to the end of the line. Anywhere else it's part of
 the word, so `story#1` is a name and `wait 2#later` is a mistake.
 
+Words are separated by spaces, tabs and form feeds, and by the spaces that come with pasted text:
+U+00A0, U+1680, U+2000 to U+200A, U+202F, U+205F and U+3000. Any other control character outside a
+comment is a mistake, and so are U+2028, U+2029 and the marks that change the direction of text.
+
+Names are compared byte for byte, so **names that only look alike are different**, and nothing warns
+of it. `Ann` isn't `ann`, and nor is `ann` with a Cyrillic `а` or a zero-width space (U+200B) in it.
+An `é` that's one character differs from an `e` with a combining accent.
+
 | Step | What happens |
 |-|-|
 | `read REGION READER ARTICLE [via LINK]` | A browser or an account asks for an article. |

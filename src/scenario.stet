@@ -1,4 +1,5 @@
 // Reads a scenario: the regions, and what happens to them, a step on each line.
+import unicode
 import ./gift_links { LinkName }
 import ./history { Article }
 import ./months { Month }
@@ -50,12 +51,19 @@ pub fn parse(text: Str) -> Scenario {
 
 const regions_come_first = "a scenario begins with its regions, as in: regions east west"
 
+// Char.is_space would also take control characters that are mistakes, such as U+0085.
+fn is_space(char: Char) -> Bool {
+  char is ' ' | '\t' | '\r' | '\u{c}'
+    or char is '\u{a0}' | '\u{1680}' | '\u{2000}'..='\u{200a}' | '\u{202f}' | '\u{205f}'
+      | '\u{3000}'
+}
+
 // The words before any comment, which begins with a # at the start of a word.
 fn words_of(line: Str) -> List<Str> {
   var words = List<Str>()
-  for word in line.words() {
+  for word in unicode.split_where(line, is_space) {
     if word.starts_with("#") { break }
-    words.push(word)
+    if not word.is_empty() { words.push(word) }
   }
 
   words
