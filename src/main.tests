@@ -1,5 +1,5 @@
 // These tests run the real main on a simulated machine.
-import server/scenarios { CommandResult, run_command, start_command }
+import server/scenarios { CommandResult, run_command, start_command, write_file }
 
 const split: [u8] = embed "../scenarios/split.txt"
 const split_output: [u8] = embed "../test/split.out"
@@ -67,6 +67,16 @@ test "a # just after a number is a mistake, and no comment" with scenarios {
       exit_code: 1,
       stderr: "paywall: line 2: 2#later isn't a number from 0 to 4294967295\n",
     }
+  })
+}
+
+test "a mistake's line number counts each kind of line end, in a file or on input" with scenarios {
+  with_tool(() => {
+    mixed = "regions east west\r\nread east ann tides\r\r# a note\nread north ann vote\r"
+    write_file("mixed.txt", mixed)
+    refusal = CommandResult { exit_code: 1, stderr: "paywall: line 5: north isn't a region\n" }
+    expect run_command("play mixed.txt") == refusal
+    expect run_command("play", input: mixed) == refusal
   })
 }
 

@@ -90,3 +90,25 @@ test "a no-break space after a name makes no second reader" {
       """,
   )
 }
+
+test "a lone carriage return ends a line, and a comment" {
+  expect_to_print(
+    "regions east west # two regions\rread east ann tides\r\rread east ann vote # a second\r\nread east ann tides\n",
+    """
+      Readers get 3 free articles a month.
+
+      t=0    east     ann reads tides: opened for a credit, 2 left in 2027-01
+      t=0    east     ann reads vote: opened for a credit, 1 left in 2027-01
+      t=0    east     ann reads tides: opened again for free, 1 left in 2027-01
+      t=5    network  settles: every region is up, and has heard from the others
+
+      month    charged  gifted  allowance  reader
+      2027-01        2       0  1 left     ann
+
+      Extra articles given away during splits: 0
+      Extra articles given away while news was on its way: 0
+      Refusals for lack of news: 0
+      Messages: 8 sent, 0 repeated, 0 lost
+      """,
+  )
+}
