@@ -185,15 +185,49 @@ fn draw_line(edit rng: random.Rng, words: [Text]) -> Text {
 
 const comments: List<List<Text>> = [[], [], ["#"], ["#west"], ["#", "crash", "west"]]
 
-test "the kind of space never changes what's played" (letters: List<Letter>, seed: u64) {
-  (lines, meaning) = script_with_names_ending_in(letters)
-  var rng = random.new(seed), text = ""
+// Writes the lines among blank ones and comments, with any line ends, and says how many it wrote.
+fn draw_layout(edit rng: random.Rng, lines: [List<Text>]) -> (Text, Int) {
+  var written = List<Text>()
   for words in lines {
-    while rng.chance(0.3) { text += "{draw_line(edit rng, [])}\n" }
-    text += "{draw_line(edit rng, words)}\n"
+    while rng.chance(0.4) {
+      written.push(if rng.chance(0.5) { "" } else { draw_line(edit rng, []) })
+    }
+
+    written.push(draw_line(edit rng, words))
   }
 
+  var text = ""
+  for line in written {
+    text += line
+
+    // Just after a CR, an LF would be the rest of that line end, and not a new one.
+    text += pick(edit rng, line_ends[if text.ends_with("\r") { 1 } else { 0 }..])
+  }
+
+  (text, written.size)
+}
+
+const line_ends: List<Text> = ["\n", "\r\n", "\r"]
+
+test "the kind of space or line end never changes what's played" (
+  letters: List<Letter>,
+  seed: u64,
+) {
+  (lines, meaning) = script_with_names_ending_in(letters)
+  var rng = random.new(seed)
+  (text, _) = draw_layout(edit rng, lines)
   expect parse(text) == meaning
+  expect parse(text.trim_end_chars(ascii_set("\r\n"))) == meaning
+}
+
+test "a mistake is reported on its own line, whatever ended those before it" (seed: u64) {
+  (lines, _) = script_with_names_ending_in([])
+  var rng = random.new(seed)
+  (before, line_count) = draw_layout(edit rng, lines[..rng.between(1, lines.size)])
+  (after, _) = draw_layout(edit rng, lines)
+  text = "{before}dance{pick(edit rng, line_ends)}{after}"
+  expect parse(text) fails BadLine { number, problem: "dance isn't a step" }
+    and number == line_count + 1
 }
 
 fn expect_to_be_a_space_a_mistake_or_kept(char: Char) {
