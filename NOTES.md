@@ -32,7 +32,7 @@
     however many regions I ask.
 12. **My refund is mine alone.** It changes no other reader's allowance, and none in another month.
 13. **What I write is what's played.** Every word that I write outside a comment is played as I
-    wrote it, or I'm told of a mistake. The kind of space never changes what's played.
+    wrote it, or I'm told of a mistake. The kind of space or line end never changes what's played.
 
 ## Other rules
 Signing in:

@@ -47,6 +47,7 @@ pipe, as with `| head`, ends it quietly with 141.
 A scenario has one step on each line. It starts with `regions NAME...`, and may then set
 `allowance 3`, `gifts 2`, `places 3`, `seed 1` and `start 2027-01`, which are the defaults.
 
+A line ends at LF, CR LF or a lone CR, in any mix, and a mistake's line number counts all three.
 A `#` at the start of a word begins a comment, to the end of the line. Anywhere else it's part of
 the word, so `story#1` is a name and `wait 2#later` is a mistake.
 

@@ -41,7 +41,7 @@ type Parser { scenario: Scenario = Scenario {}, link_names: Set<Text> = Set() }
 
 pub fn parse(text: Str) -> Scenario {
   var parser = Parser {}
-  for index, line in text.trim_prefix("\u{feff}").lines() {
+  for index, line in lines_of(text.trim_prefix("\u{feff}")) {
     parser.add_line(line) catch e { fail BadLine { number: index + 1, problem: e.problem } }
   }
 
@@ -51,11 +51,13 @@ pub fn parse(text: Str) -> Scenario {
 
 const regions_come_first = "a scenario begins with its regions, as in: regions east west"
 
+// A line ends at LF, CR LF or a lone CR.
+fn lines_of(text: Str) -> List<Str> { text.lines().flat_map(line => line.split('\r').list()) }
+
 // Char.is_space would also take control characters that are mistakes, such as U+0085.
 fn is_space(char: Char) -> Bool {
-  char is ' ' | '\t' | '\r' | '\u{c}'
-    or char is '\u{a0}' | '\u{1680}' | '\u{2000}'..='\u{200a}' | '\u{202f}' | '\u{205f}'
-      | '\u{3000}'
+  char is ' ' | '\t' | '\u{c}' | '\u{a0}' | '\u{1680}'
+    or char is '\u{2000}'..='\u{200a}' | '\u{202f}' | '\u{205f}' | '\u{3000}'
 }
 
 // The words before any comment, which begins with a # at the start of a word.
