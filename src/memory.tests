@@ -1,5 +1,7 @@
 // How much memory whole runs hold at once. A limit counts that, and not what they've freed.
+import random
 import tasks
+import ./samples { pick }
 import ./scenario { parse }
 import ./simulation
 import ./whole_runs { expect_to_print }
@@ -18,6 +20,54 @@ test "restarts take as little memory on a slow network as on a quick one" {
     1_500_000,
     "regions east west\nnetwork delay {each(1, 200)}\n{reads(500)}wait 200\n"
       + "crash east\nrestart east\nwait 1\n".repeat(200),
+  )
+}
+
+const regions: List<Text> = ["east", "west", "north"]
+
+// A scenario that's being drawn. Each read is by a new reader, so it makes one record at most.
+type Draft { rng: random.Rng, text: Text = "regions east west north\n", read_count: Int = 0 }
+
+fn Draft.region(edit self) -> Text { pick(edit @rng, regions) }
+
+fn Draft.read(edit self, region: Str) {
+  @text += "read {region} r{@read_count} tides\n"
+  @read_count += 1
+}
+
+// A backlog of records, and then a stretch of time with its own faults and its own rate of crashes.
+fn Draft.add_stretch(edit self) {
+  max_delay = @rng.between(0, 150)
+  @text += "network delay {@rng.between(0, max_delay)}..{max_delay}"
+  @text += " loss {@rng.between(0, 50)}% repeats {@rng.between(0, 100)}%\n"
+  @text += if @rng.chance(0.2) { "split {@region()}\n" } else { "heal\n" }
+  for _ in 0..@rng.between(0, 200) { @read(@region()) }
+
+  crash_rate = @rng.float()
+  for _ in 0..100 {
+    if @rng.chance(0.2) { @read(@region()) }
+    for region in regions {
+      if @rng.chance(crash_rate) { @text += "crash {region}\n" }
+      if @rng.chance(0.8) { @text += "restart {region}\n" }
+    }
+
+    @text += "wait 1\n"
+  }
+}
+
+fn messages_sent_in(text: Str) -> Int {
+  var last = ""
+  simulation.play(parse(text), piece => { last = piece })
+  totals = last.cut_last_text("Messages: ").1 else panic("the report ends with the messages")
+  totals.cut(' ').0.to_int() else panic("their count comes first")
+}
+
+test "whatever fails, a run holds no more than so much for each message and record" (seed: u64) {
+  var draft = Draft { rng: random.new(seed) }
+  for _ in 0..2 { draft.add_stretch() }
+  expect_to_play_within(
+    100_000 + 400 * messages_sent_in(draft.text) + 4000 * draft.read_count,
+    draft.text,
   )
 }
 
