@@ -33,6 +33,8 @@
 12. **My refund is mine alone.** It changes no other reader's allowance, and none in another month.
 13. **What I write is what's played.** Every word that I write outside a comment is played as I
     wrote it, or I'm told of a mistake. The kind of space or line end never changes what's played.
+14. **Memory keeps in step.** It grows with the messages plus the records, however slow the network
+    is and however often regions restart.
 
 ## Other rules
 Signing in:

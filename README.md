@@ -192,7 +192,8 @@ The proofs stop there, and say nothing of a run that panics or never ends. These
   Drawn scenarios with every kind of step, and clocks up to four months apart, are compared line by
   line with a slow model (src/world.tests). Where delays and losses are random, the model is told
   which records got through, and works out the rest.
-- That memory grows with the messages plus the records, however slow the network is.
+- That memory grows with the messages plus the records, however slow the network is and however
+  often regions restart.
 - The padding, the time taken to settle and the count of messages, on the two sample scenarios.
 - That a link's signature is good for its own article, name, giver and month, and for no others.
 - The network's timing and rates of faults, the reading of scenarios and the exit codes.

@@ -27,7 +27,7 @@ spec fn Machine.keeps(self, month: Month) -> Bool { month >= @month() - past_mon
 spec fn Machine.log(self, month: Month) -> [Record] {
   match self {
     :up(running) => running.node.log(month)
-    :down(disk) => if disk.logs.get(month) is some(log) { log } else { [] }
+    :down(disk) => if disk.logs.get(month) is some(log) { log.records() } else { [] }
   }
 }
 

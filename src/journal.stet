@@ -49,3 +49,30 @@ pub fn Journal.since(self, start: Size) -> List<Record> {
   newest_first.reverse()
   newest_first
 }
+
+pub fn Journal.last(self) -> read Record {
+  require @size > 0
+
+  claim result == @records()[@size - 1]
+
+  :link(_, last) = @chain else panic("the chain has `size` links")
+  last.value
+}
+
+// The journal as it was after each record, oldest first. They all share this one's records.
+pub fn Journal.versions(self) -> List<Journal> {
+  claim result.size == @size
+  claim every at, version in result { version.records() == @records()[..at + 1] }
+
+  var newest_first = List<Journal>(), rest = self
+  while rest.chain is :link(earlier, _) {
+    invariant rest.size == @size - newest_first.size and rest.records() == @records()[..rest.size]
+    invariant every at, version in newest_first { version.records() == @records()[..@size - at] }
+
+    newest_first.push(rest)
+    rest = Journal { size: rest.size - 1, chain: earlier.value }
+  }
+
+  newest_first.reverse()
+  newest_first
+}

@@ -14,3 +14,14 @@ test "a journal reads back from any position, and a copy doesn't grow with it" (
   expect journal.since(records.size + 1).is_empty()
   expect snapshot.since(0) == records[..earlier.size]
 }
+
+test "a journal's versions are what it was after each record" (samples: List<SampleRecord>) {
+  var journal = Journal(), snapshots = List<Journal>()
+  for sample in samples {
+    journal.push(sample.record())
+    expect journal.last() == sample.record()
+    snapshots.push(journal)
+  }
+
+  expect journal.versions() == snapshots
+}

@@ -48,15 +48,16 @@ pub fn Ledger.new() -> Ledger {
   }
 }
 
-// Rebuilds the index from a log, as after a crash. Every record keeps its position.
-pub fn Ledger.replay(log: [Record]) -> Ledger {
-  claim result.log() == log
+// Rebuilds the index from a log, as after a crash. Every record keeps its position, and is still
+// shared with any news that's on its way.
+pub fn Ledger.replay(journal: Journal) -> Ledger {
+  claim result.log() == journal.records()
 
   var ledger = Ledger()
-  for at, record in log {
-    invariant ledger.journal.size == at
+  for at, version in journal.versions() {
+    invariant ledger.log() == journal.records()[..at]
 
-    ledger.append(record)
+    ledger.advance(version.last(), version)
   }
 
   ledger
@@ -256,31 +257,41 @@ pub fn Ledger.add(edit self, record: Record) {
   claim @covers(old self)
   claim every link: LinkName { @places_taken(link) == (old self).places_after(link, record) }
 
-  if not @knows(record) { @append(record) }
+  if @knows(record) { return }
+  var longer = @journal
+  longer.push(record)
+  @advance(record, longer)
 }
 
-fn Ledger.append(edit self, record: Record) {
+// Moves on to a journal that has one more record, and brings the index up to date with it.
+fn Ledger.advance(edit self, record: Record, take longer: Journal) {
+  proved require longer.records() == @log() + [record]
+
   claim @log() == (old self).log() + [record]
   claim @knows(record)
   claim every link: LinkName { @places_taken(link) == (old self).places_after(link, record) }
 
   match record {
-    :grant(grant) => @add_grant(grant)
-    :sign_in(browser, account) => @add_sign_in(browser, account)
-    :link_use(used) => @add_link_use(used)
+    :grant(grant) => @add_grant(grant, longer)
+    :sign_in(browser, account) => @add_sign_in(browser, account, longer)
+    :link_use(used) => @add_link_use(used, longer)
   }
 }
 
-fn Ledger.add_grant(edit self, grant: Grant) {
+fn Ledger.add_grant(edit self, grant: Grant, take longer: Journal) {
+  proved require longer.records() == @log() + [Record.grant(grant)]
+
   claim @log() == (old self).log() + [Record.grant(grant)]
   claim @knows(:grant(grant))
 
   edit history = @histories.get_or_insert(@readers.leader(grant.identity), History())
   history.add(grant.article, grant.payment)
-  @journal.push(:grant(grant))
+  @journal = longer
 }
 
-fn Ledger.add_sign_in(edit self, browser: Identity, account: Identity) {
+fn Ledger.add_sign_in(edit self, browser: Identity, account: Identity, take longer: Journal) {
+  proved require longer.records() == @log() + [Record.sign_in(browser, account)]
+
   claim @log() == (old self).log() + [Record.sign_in(browser, account)]
   claim @is_same_reader(browser, account)
   claim every link: LinkName {
@@ -295,10 +306,12 @@ fn Ledger.add_sign_in(edit self, browser: Identity, account: Identity) {
     @guests.follow(join)
   }
 
-  @journal.push(:sign_in(browser, account))
+  @journal = longer
 }
 
-fn Ledger.add_link_use(edit self, used: LinkUse) {
+fn Ledger.add_link_use(edit self, used: LinkUse, take longer: Journal) {
+  proved require longer.records() == @log() + [Record.link_use(used)]
+
   claim @log() == (old self).log() + [Record.link_use(used)]
   claim @knows(:link_use(used))
   claim every link: LinkName {
@@ -311,5 +324,5 @@ fn Ledger.add_link_use(edit self, used: LinkUse) {
     :guest => @guests.add(reader, used.link)
   }
 
-  @journal.push(:link_use(used))
+  @journal = longer
 }

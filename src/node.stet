@@ -4,6 +4,7 @@ part proofs/answers, proofs/refunding
 import ./access { Answer, LinkStatus }
 import ./gift_links { GiftKey, GiftLink, LinkName, Terms }
 import ./history { Article }
+import ./journal { Journal }
 import ./ledger {
   Ledger, a_pool_gives_together, a_pool_is_charged_together, a_sign_in_pools,
   knowing_the_log_is_enough, ledgers_agree, ledgers_agree_on_giving,
@@ -571,24 +572,24 @@ pub fn Node.set_clock(edit self, month: Month) {
 }
 
 // What outlasts a crash. A node writes each record down before it answers or passes the record on.
-pub type Disk { pub readonly month: Month, pub readonly logs: Map<Month, List<Record>> }
+pub type Disk { pub readonly month: Month, pub readonly logs: Map<Month, Journal> }
   claim @logs.has(@month)
   claim every month, _ in @logs { month >= @month - past_months_kept }
 
 pub fn Node.disk(self) -> Disk {
   claim result.month == @month
   claim every month: Month { result.logs.has(month) == @ledgers.has(month) }
-  claim every month, log in result.logs { log == @ledgers[month].log() }
+  claim every month, log in result.logs { log.records() == @ledgers[month].log() }
 
-  var logs = Map<Month, List<Record>>()
-  for month, ledger in @ledgers { logs[month] = ledger.journal.since(0) }
+  var logs = Map<Month, Journal>()
+  for month, ledger in @ledgers { logs[month] = ledger.journal }
   Disk { month: @month, logs }
 }
 
 pub fn Node.restart(take policy: Policy, disk: Disk) -> Node {
   claim result.policy == policy and result.month == disk.month
   claim every month: Month { result.ledgers.has(month) == disk.logs.has(month) }
-  claim every month, ledger in result.ledgers { ledger.log() == disk.logs[month] }
+  claim every month, ledger in result.ledgers { ledger.log() == disk.logs[month].records() }
 
   var ledgers = Map<Month, Ledger>()
   for month, log in disk.logs { ledgers[month] = Ledger.replay(log) }
