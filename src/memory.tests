@@ -1,6 +1,7 @@
 // How much memory whole runs hold at once. A limit counts that, and not what they've freed.
 import random
 import tasks
+import ./months
 import ./samples { pick }
 import ./scenario { parse }
 import ./simulation
@@ -20,6 +21,23 @@ test "restarts take as little memory on a slow network as on a quick one" {
     1_500_000,
     "regions east west\nnetwork delay {each(1, 200)}\n{reads(500)}wait 200\n"
       + "crash east\nrestart east\nwait 1\n".repeat(200),
+  )
+}
+
+// West's clock is stuck, so it keeps every month that east goes through.
+fn months_piled_up_at_west(count: Size) -> Text {
+  List
+    .filled_by(count, month => {
+      "month {months.name(2027 * 12 + month)} east\nread east ann tides\nwait 2\n"
+    })
+    .join("")
+}
+
+test "a region that keeps many months takes little memory to ask for news on a slow network" {
+  expect_to_play_within(
+    2_000_000,
+    "regions east west\n{months_piled_up_at_west(200)}network delay {each(1, 1000)}\n"
+      + "read east ann vote\nwait 1000\n",
   )
 }
 
