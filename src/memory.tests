@@ -41,6 +41,10 @@ test "a region that keeps many months takes little memory to ask for news on a s
   )
 }
 
+test "the last tables take little memory, though each month's lists every reader" {
+  expect_to_play_within(2_000_000, "regions east west\n{reads(300)}{months_piled_up_at_west(150)}")
+}
+
 const regions: List<Text> = ["east", "west", "north"]
 
 // A scenario that's being drawn. Each read is by a new reader, so it makes one record at most.
