@@ -57,6 +57,12 @@ fn Draft.read(edit self, region: Str) {
   @read_count += 1
 }
 
+fn Draft.read_in_month(edit self, region: Str, month: Size) {
+  @text += "month {months.name(2027 * 12 + month)} {region}\n"
+  @read(region)
+  @text += "wait 2\n"
+}
+
 // A backlog of records, and then a stretch of time with its own faults and its own rate of crashes.
 fn Draft.add_stretch(edit self) {
   max_delay = @rng.between(0, 150)
@@ -84,13 +90,34 @@ fn messages_sent_in(text: Str) -> Int {
   totals.cut(' ').0.to_int() else panic("their count comes first")
 }
 
+fn Draft.expect_memory_to_keep_in_step(self) {
+  expect_to_play_within(100_000 + 400 * messages_sent_in(@text) + 4000 * @read_count, @text)
+}
+
 test "whatever fails, a run holds no more than so much for each message and record" (seed: u64) {
   var draft = Draft { rng: random.new(seed) }
   for _ in 0..2 { draft.add_stretch() }
-  expect_to_play_within(
-    100_000 + 400 * messages_sent_in(draft.text) + 4000 * draft.read_count,
-    draft.text,
-  )
+  draft.expect_memory_to_keep_in_step()
+}
+
+test "with clocks far apart, a run holds no more than so much for each message and record" (
+  seed: u64,
+) {
+  var draft = Draft { rng: random.new(seed) }
+  ahead = draft.region()
+  month_count = draft.rng.between(100, 300)
+  for month in 0..month_count { draft.read_in_month(ahead, month) }
+
+  // Records go on arriving, for old months and new ones, while many asks are on their way.
+  draft.text += "network delay {draft.rng.between(0, 600)}..600\n"
+  read_rate = draft.rng.float() / 4.0
+  for tick in 0..400 {
+    if draft.rng.chance(read_rate) { draft.read(draft.region()) }
+    if draft.rng.chance(0.02) { draft.read_in_month(ahead, month_count + tick) }
+    draft.text += "wait 1\n"
+  }
+
+  draft.expect_memory_to_keep_in_step()
 }
 
 test "news that was sent before a restart arrives after it" {
