@@ -42,14 +42,12 @@ pub fn views(cluster: Cluster, regions: [Text], visitors: Set<Identity>) -> Text
 }
 
 // A table for each month that's still kept. The nodes have settled, so any of them speaks for all.
-pub fn allowances(nodes: [Node], visitors: Set<Identity>) -> Text {
-  var text = ""
+// Every table lists every reader, so each is printed before the next is made.
+pub fn print_allowances<E>(nodes: [Node], visitors: Set<Identity>, print: fn(Str) fails E) {
   for month in Set.of(nodes.flat_map(node => node.ledgers.keys())).keys().sorted() {
     node = nodes.first_where(node => node.ledgers.has(month)) else panic("a node listed the month")
-    text += "{month_table(month, node.ledgers[month], node.policy.allowance, visitors)}\n"
+    print("{month_table(month, node.ledgers[month], node.policy.allowance, visitors)}\n")
   }
-
-  text
 }
 
 fn month_table(month: Month, ledger: Ledger, allowance: Size, visitors: Set<Identity>) -> Text {

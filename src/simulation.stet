@@ -47,7 +47,7 @@ pub fn play<E>(scenario: Scenario, print: fn(Str) fails E) {
   var simulation = Simulation(scenario)
   print("Readers get {scenario.allowance.with_noun("free article", "free articles")} a month.\n\n")
   for step in scenario.steps { print(simulation.run(step)) }
-  print(simulation.finish())
+  simulation.finish(print)
 }
 
 fn Simulation.run(edit self, step: Step) -> Text {
@@ -200,19 +200,17 @@ fn Simulation.set_clock(edit self, region: Region, month: Month) -> Text {
   text + describe_drops(kept_before, node)
 }
 
-fn Simulation.finish(edit self) -> Text {
-  var restarts = ""
+fn Simulation.finish<E>(edit self, print: fn(Str) fails E) {
   for region in 0..@regions.size {
-    if @cluster.node(region) is none { restarts += @run(:restart(region)) }
+    if @cluster.node(region) is none { print(@run(:restart(region))) }
   }
 
   nodes = @cluster.settle()
-  restarts
-    + @network_line("settles: every region is up, and has heard from the others")
-    + "\n{report.allowances(nodes, @visitors)}"
-    + report.costs(@audit, @regions)
-    + report.given_links(@audit)
-    + report.traffic(@cluster.network.traffic)
+  print("{@network_line("settles: every region is up, and has heard from the others")}\n")
+  report.print_allowances(nodes, @visitors, print)
+  print(report.costs(@audit, @regions))
+  print(report.given_links(@audit))
+  print(report.traffic(@cluster.network.traffic))
 }
 
 fn unanswered(action: Str) -> Text { "{action}: no answer, the region is down" }

@@ -224,7 +224,8 @@ test "on an erratic network, what's printed is the model's, given the news that 
     if event is :wait(_) { simulation.tell_what_arrived(edit world, parsed.start) }
   }
 
-  ending = simulation.finish()
+  var ending = ""
+  simulation.finish(piece => ending.add(piece))
   simulation.tell_what_arrived(edit world, parsed.start)
   expect_same_lines(ending, world.finish())
 }
