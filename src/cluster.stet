@@ -8,6 +8,7 @@ import ./network { Envelope, Faults, Network, Region }
 import ./node {
   Disk, Node, Offer, OfferOutcome, Policy, RefundOutcome, RefundRequest, Request, past_months_kept,
 }
+import ./positions { Positions }
 import ./readers { Identity }
 import ./records { Record, a_longer_log_implies_more, are_joined, follows_from, was_granted }
 
@@ -311,11 +312,9 @@ fn Cluster.ask(edit self, from: Region, to: Region) {
     @is_healthy() and @will_find_out(from, to) and @forgets_no_ask(old self)
   }
 
-  if edit @machines[from] is :up(running) {
+  if @machines[from] is :up(running) {
     @network.send(Envelope { from, to, message: :ask(running.progress[to].ask(running.node)) })
   }
-
-  proof growth_opens_no_gap(old @machines, @machines)
 }
 
 // Hands over the messages that have arrived, and returns whether any of them brought news.

@@ -10,8 +10,8 @@ spec fn Machine.has_read(self, peer: Machine, month: Month, end: Int) -> Bool {
     and every at in 0..end { follows_from(@log(month), peer.log(month)[at]) }
 }
 
-spec fn Machine.has_seen(self, peer: Machine, seen: Map<Month, Size>) -> Bool {
-  every month: Month { @has_read(peer, month, seen.get(month) else 0) }
+spec fn Machine.has_seen(self, peer: Machine, seen: Positions) -> Bool {
+  every month: Month { @has_read(peer, month, seen.get(month)) }
 }
 
 spec fn has_no_gaps(machines: [Machine]) -> Bool {
@@ -57,17 +57,15 @@ proof fn what_was_seen_stays_seen(
   peer: Machine,
   later_reader: Machine,
   later_peer: Machine,
-  seen: Map<Month, Size>,
+  seen: Positions,
 ) {
   require later_reader.continues(reader), later_peer.continues(peer)
   require reader.has_seen(peer, seen)
 
   claim later_reader.has_seen(later_peer, seen)
 
-  prove every month: Month {
-    later_reader.has_read(later_peer, month, seen.get(month) else 0)
-  } by {
-    what_was_read_stays_read(reader, peer, later_reader, later_peer, month, seen.get(month) else 0)
+  prove every month: Month { later_reader.has_read(later_peer, month, seen.get(month)) } by {
+    what_was_read_stays_read(reader, peer, later_reader, later_peer, month, seen.get(month))
   }
 }
 
@@ -105,7 +103,7 @@ proof fn growth_opens_no_gap(before: [Machine], after: [Machine]) {
   }
 
   claim every reader in 0..before.size, peer in 0..before.size {
-    every seen: Map<Month, Size> {
+    every seen: Positions {
       if before[reader].has_seen(before[peer], seen) { after[reader].has_seen(after[peer], seen) }
     }
   } by {
