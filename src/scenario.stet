@@ -62,13 +62,14 @@ fn is_space(char: Char) -> Bool {
 
 // The words before any comment, which begins with a # at the start of a word.
 fn words_of(line: Str) -> List<Str> {
-  var words = List<Str>()
-  for word in unicode.split_where(line, is_space) {
-    if word.starts_with("#") { break }
-    if not word.is_empty() { words.push(word) }
+  var words = List<Str>(), rest = line
+  loop {
+    rest = unicode.split_prefix_where(rest, is_space).1
+    if rest.is_empty() or rest.starts_with("#") { return words }
+    (word, after) = unicode.split_prefix_where(rest, char => not is_space(char))
+    words.push(word)
+    rest = after
   }
-
-  words
 }
 
 fn Parser.add_line(edit self, line: Str) {
