@@ -101,8 +101,9 @@ The report lists the links that readers made, each with its places, as in `4 tak
 Those are counted for each month from all the records, even dropped ones, and summed.
 
 After the last step the faults end, every node restarts, and they run until they agree. A region may
-drop old records that it hasn't passed on. The last tables can then lack reads that the count of
-extras includes.
+drop old records that it hasn't passed on, and **the last tables can lack any such record**: a read,
+a gift, a sign-in or a refund. So they can lack reads that the count of extras includes, and can
+show a charge that the reader was told was `refunded`.
 
 Every tick is played, with a message from each region to each other, so a `wait` of a billion takes
 minutes. A very long wait with as long a delay can run out of memory. A restart reads all of its

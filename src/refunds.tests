@@ -242,3 +242,38 @@ test "a refund outlasts a crash, and a region that's down makes none" {
       """,
   )
 }
+
+test "the last tables show a charge whose refund was dropped before it was passed on" {
+  expect_to_print(
+    """
+      regions east west
+      read east ann tides
+      wait 2
+      split east
+      refund east ann tides
+      month 2027-03 east
+      heal
+      """,
+    """
+      Readers get 3 free articles a month.
+
+      t=0    east     ann reads tides: opened for a credit, 2 left in 2027-01
+      t=2    network  splits: east | west
+      t=2    east     ann asks for a refund of tides: refunded, 3 left in 2027-01
+      t=2    east     clock says 2027-03, drops 2027-01
+      t=2    network  heals
+      t=4    network  settles: every region is up, and has heard from the others
+
+      month    charged  gifted  allowance  reader
+      2027-01        1       0  2 left     ann
+
+      month    charged  gifted  allowance  reader
+      2027-03        0       0  3 left     ann
+
+      Extra articles given away during splits: 0
+      Extra articles given away while news was on its way: 0
+      Refusals for lack of news: 0
+      Messages: 11 sent, 0 repeated, 0 lost
+      """,
+  )
+}
