@@ -1,11 +1,9 @@
 # Notes
 
 ## Open questions about the spec
-- Should a refunded article stay readable? The ticket on refunds doesn't say, and rule 3 says that
-  nothing is taken back, so it does, for free. A reader can therefore read any number of articles by
-  having each refunded, and only the help desk stands in the way.
-- If two names each paid for an article, one had it refunded, and they're then joined, does the
-  other's charge stand? It doesn't: they're one reader with one charge, and that was refunded.
+- Should a setting that's given twice be a mistake, by rule 13? In `network delay 1 delay 5`, or with
+  two `allowance` lines, the later one wins, and the earlier has no effect. It isn't a mistake, since
+  the owner asked that other scenarios print just what they did.
 
 ## Rules that must always hold
 1. **Nobody is charged twice.** An article uses at most one of my credits in a month, however often
@@ -35,6 +33,10 @@
     wrote it, or I'm told of a mistake. The kind of space or line end never changes what's played.
 14. **Memory keeps in step.** It grows with the messages plus the records, however slow the network
     is and however often regions restart.
+15. **I keep a refunded article.** For the rest of that month it opens again for free, and I can
+    give it, at any region that knows I opened it.
+16. **A refund covers all my names.** It also undoes that month's charge for the article to a name
+    that's joined to mine later.
 
 ## Other rules
 Signing in:
@@ -80,10 +82,8 @@ Links that readers give:
 Refunds:
 - A region refunds an article just if it knows that it's using one of the reader's credits, under
   any joined name, in the region's month. A request that finds no charge isn't kept. There's no limit.
-- The reader still has a refunded article for the rest of the month. It opens again for free, and
-  they can give it.
 - A refund covers the article for that reader and month, so it also undoes a charge for it that's
-  made by a region that hasn't heard, or to a name that's joined later.
+  made by a region that hasn't heard.
 - A refund isn't a gift. A reader who then opens the article by a link has it as a gift, takes a
   place as usual, and gets no second credit.
 - Refunds are records of their month: they outlast crashes, and travel and are dropped with the
@@ -119,3 +119,5 @@ Extras:
 Scenarios:
 - `wait`, `delay` and `--steps` go up to 4,294,967,295, and a run's length has no lower limit than
   that.
+- A comment may hold any character, even a control character, and only a line end closes it. So
+  U+0085, U+2028 and U+2029 don't.

@@ -82,7 +82,8 @@ A `refund` prints `ann asks for a refund of tides: refunded, 1 left in 2027-01`,
 that the article is using one of the reader's credits in its month. Otherwise it prints `not charged`
 in place of `refunded`, and the request isn't kept. The credit can be spent at once. The article
 opens again for free for the rest of the month, and the last tables count it under neither `charged`
-nor `gifted`. There's no limit on refunds, and `random` makes up none.
+nor `gifted`. It can still be given, and a name that's joined later has its own charge for it undone
+too. There's no limit on refunds, and `random` makes up none.
 
 A reader may make `gifts` links a month, to articles that they have that month, for no credit. A
 `give` prints `ann gives tides as pass: made, 1 to give in 2027-01`, or in place of `made`, the

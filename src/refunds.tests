@@ -277,3 +277,39 @@ test "the last tables show a charge whose refund was dropped before it was passe
       """,
   )
 }
+
+test "a refunded article can be read and given, and covers a name that's joined later" {
+  expect_to_print(
+    """
+      regions east west
+      allowance 2
+      read east ann tides
+      refund east ann tides
+      read east ann tides
+      give east ann pass tides
+      read east anon-1 tides
+      sign-in east anon-1 ann
+      """,
+    """
+      Readers get 2 free articles a month.
+
+      t=0    east     ann reads tides: opened for a credit, 1 left in 2027-01
+      t=0    east     ann asks for a refund of tides: refunded, 2 left in 2027-01
+      t=0    east     ann reads tides: opened again for free, 2 left in 2027-01
+      t=0    east     ann gives tides as pass: made, 1 to give in 2027-01
+      t=0    east     anon-1 reads tides: opened for a credit, 1 left in 2027-01
+      t=0    east     anon-1 signs in as ann: 2 left in 2027-01
+      t=5    network  settles: every region is up, and has heard from the others
+
+      month    charged  gifted  allowance  reader
+      2027-01        0       0  2 left     ann + anon-1
+
+      Extra articles given away during splits: 0
+      Extra articles given away while news was on its way: 0
+      Refusals for lack of news: 0
+      Gift links given: 1
+        pass to tides, by ann in 2027-01: 0 taken
+      Messages: 8 sent, 0 repeated, 0 lost
+      """,
+  )
+}
