@@ -195,10 +195,13 @@ The proofs stop there, and say nothing of a run that panics or never ends. These
   line with a slow model (src/world.tests). Where delays and losses are random, the model is told
   which records got through, and works out the rest.
 - That memory grows with the messages plus the records, however slow the network is and however
-  often regions restart.
+  often regions restart. Drawn runs with crashes, or with clocks hundreds of months apart, are
+  played under such a limit (src/memory.tests).
 - The padding, the time taken to settle and the count of messages, on the two sample scenarios.
 - That a link's signature is good for its own article, name, giver and month, and for no others.
-- The network's timing and rates of faults, the reading of scenarios and the exit codes.
+- The reading of scenarios. Drawn names are written with drawn spaces, comments and line ends, and
+  have to be read back just as they were.
+- The network's timing and rates of faults, and the exit codes.
 
 The disk is simulated too. A crash comes between steps, and never tears or loses a write. The proofs
 about crashes rely on that.
