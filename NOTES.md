@@ -1,9 +1,9 @@
 # Notes
 
 ## Open questions about the spec
-- Should a setting that's given twice be a mistake, by rule 13? In `network delay 1 delay 5`, or with
-  two `allowance` lines, the later one wins, and the earlier has no effect. It isn't a mistake, since
-  the owner asked that other scenarios print just what they did.
+- Should a setting that's given twice be a mistake, by rule 13? In `network delay 1 delay 5`, or
+  with two `allowance` lines, the later one wins, and the earlier has no effect. It isn't a mistake,
+  since the owner asked that other scenarios print just what they did.
 
 ## Rules that must always hold
 1. **Nobody is charged twice.** An article uses at most one of my credits in a month, however often
@@ -33,8 +33,8 @@
     wrote it, or I'm told of a mistake. The kind of space or line end never changes what's played.
 14. **Memory keeps in step.** It grows with the messages plus the records, however slow the network
     is and however often regions restart.
-15. **I keep a refunded article.** For the rest of that month it opens again for free, and I can
-    give it, at any region that knows I opened it.
+15. **I keep a refunded article.** For the rest of that month, at any region that knows I opened it,
+    it opens again for free, and I can give it like any other.
 16. **A refund covers all my names.** It also undoes that month's charge for the article to a name
     that's joined to mine later.
 

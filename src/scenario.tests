@@ -164,7 +164,8 @@ test "every name is played as it's written, and no comment is" (
   expect parse(lines.map(words => "{words.join(" ")}{comment}\n").join("")) == meaning
 }
 
-const spaces: Str = " \t\u{c}\u{a0}\u{1680}\u{2000}\u{2001}\u{2002}\u{2003}\u{2004}\u{2005}\u{2006}\u{2007}\u{2008}\u{2009}\u{200a}\u{202f}\u{205f}\u{3000}"
+const spaces: Text = " \t\u{c}\u{a0}\u{1680}\u{202f}\u{205f}\u{3000}"
+  + "\u{2000}\u{2001}\u{2002}\u{2003}\u{2004}\u{2005}\u{2006}\u{2007}\u{2008}\u{2009}\u{200a}"
 
 fn draw_spaces(edit rng: random.Rng, at_least: Int) -> Text {
   var text = ""
