@@ -1,10 +1,5 @@
 # Notes
 
-## Open questions about the spec
-- Should a setting that's given twice be a mistake, by rule 13? In `network delay 1 delay 5`, or
-  with two `allowance` lines, the later one wins, and the earlier has no effect. It isn't a mistake,
-  since the owner asked that other scenarios print just what they did.
-
 ## Rules that must always hold
 1. **Nobody is charged twice.** An article uses at most one of my credits in a month, however often
    I open it, in whichever regions, signed in or not.
@@ -99,8 +94,8 @@ Months:
 - Every month that a region drops is printed, also when it restarts after the last step.
 
 Crashes:
-- A region that's down answers nobody. A read, a refund or a sign-in that's sent to it leaves no
-  record, joins nothing, and doesn't change which account a browser is signed in to.
+- A region that's down answers nobody. A read, a give, a refund or a sign-in that's sent to it
+  leaves no record, joins nothing, and doesn't change which account a browser is signed in to.
 - A region that restarts goes by what its clock says then, whatever it said while it was down.
 
 Extras:

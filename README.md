@@ -45,7 +45,9 @@ pipe, as with `| head`, ends it quietly with 141.
 
 ## Scenarios
 A scenario has one step on each line. It starts with `regions NAME...`, and may then set
-`allowance 3`, `gifts 2`, `places 3`, `seed 1` and `start 2027-01`, which are the defaults.
+`allowance 3`, `gifts 2`, `places 3`, `seed 1` and `start 2027-01`, which are the defaults. When a
+setting is given twice, as with two `allowance` lines or in `network delay 1 delay 5`, the later one
+wins, and that's no mistake.
 
 A line ends at LF, CR LF or a lone CR, in any mix, and a mistake's line number counts all three.
 A `#` at the start of a word begins a comment, to the end of the line. Anywhere else it's part of
