@@ -194,7 +194,7 @@ The proofs stop there, and say nothing of a run that panics or never ends. These
   - Nothing is joined at a region that's down.
 - All that's printed, including which extras were "during splits", and the report's sums of places.
   Drawn scenarios with every kind of step, and clocks up to four months apart, are compared line by
-  line with a slow model (src/world.tests). Where delays and losses are random, the model is told
+  line with a slow model (src/slow_models/world.tests). Where delays and losses are random, the model is told
   which records got through, and works out the rest.
 - That memory grows with the messages plus the records, however slow the network is and however
   often regions restart. Drawn runs with crashes, or with clocks hundreds of months apart, are

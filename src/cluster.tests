@@ -2,10 +2,10 @@ import random
 import sim
 import ./history { Article }
 import ./ledger { Ledger }
-import ./model
+import ./slow_models/model
 import ./node { Request }
 import ./readers { Identity }
-import ./samples { Account, Browser, SampleRecord, Story, Visitor, pick, visitors }
+import ./test_helpers/samples { Account, Browser, SampleRecord, Story, Visitor, pick, visitors }
 
 const january: Month = 2027 * 12
 const allowance = 2

@@ -1,4 +1,4 @@
-import ./samples { SampleRecord }
+import ./test_helpers/samples { SampleRecord }
 
 test "a journal reads back from any position, and a copy doesn't grow with it" (
   earlier: List<SampleRecord>,

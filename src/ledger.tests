@@ -1,6 +1,6 @@
 import random
-import ./model
-import ./samples { SampleRecord, Story, link_name, visitors }
+import ./slow_models/model
+import ./test_helpers/samples { SampleRecord, Story, link_name, visitors }
 
 fn ledger_of(records: [SampleRecord]) -> Ledger {
   var ledger = Ledger()

@@ -1,5 +1,5 @@
 import random
-import ./samples { pick }
+import ./test_helpers/samples { pick }
 
 fn step(line: Str) -> Step { parse("regions east west north\n{line}").steps[0] }
 

@@ -1,7 +1,7 @@
-import ./plots { Climate, Place, Theme }
-import ./samples { Account, Story }
+import ./test_helpers/plots { Climate, Place, Theme }
+import ./test_helpers/samples { Account, Story }
 import ./scenario { parse }
-import ./world { World }
+import ./slow_models/world { World }
 
 fn printed_by(text: Str) -> Text {
   var output = ""

@@ -1,5 +1,5 @@
 // Whole runs in which readers ask for refunds, with all that the owner expects them to print.
-import ./whole_runs { expect_to_print }
+import ../test_helpers/playing { expect_to_print }
 
 test "a refund gives one credit back, once, to be spent at once" {
   expect_to_print(

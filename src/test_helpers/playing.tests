@@ -1,5 +1,5 @@
-import ./scenario { parse }
-import ./simulation
+import ../scenario { parse }
+import ../simulation
 
 pub fn expect_to_print(text: Str, expected: Str) {
   var output = ""

@@ -1,5 +1,5 @@
-// Whole runs of scenarios with pasted names, with all that the owner expects them to print.
-import ./whole_runs { expect_to_print }
+// Whole runs that turn on how a scenario is written, with all that the owner expects them to print.
+import ../test_helpers/playing { expect_to_print }
 
 test "a link to an article with a # in its name opens that article, and no other" {
   expect_to_print(

@@ -1,5 +1,5 @@
 // Whole runs in which readers give articles, with all that the owner expects them to print.
-import ./whole_runs { expect_to_print }
+import ../test_helpers/playing { expect_to_print }
 
 test "a reader makes two links, to what they've opened, and each has three places" {
   expect_to_print(

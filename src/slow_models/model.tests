@@ -1,6 +1,6 @@
 // A slow model of one month, written from the spec's words. It shares no logic with the program.
-import ./history { Payment }
-import ./samples { SampleRecord, Story, Visitor }
+import ../history { Payment }
+import ../test_helpers/samples { SampleRecord, Story, Visitor }
 
 // Everyone whom sign-ins connect to the visitor.
 pub fn same_reader(records: [SampleRecord], visitor: Visitor) -> Set<Visitor> {

@@ -1,5 +1,5 @@
 // Whole runs in which a browser stays signed in, with all that the owner expects them to print.
-import ./whole_runs { expect_to_print }
+import ../test_helpers/playing { expect_to_print }
 
 test "a browser that signed in last month shares this month's allowance" {
   expect_to_print(

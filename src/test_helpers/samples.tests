@@ -1,9 +1,9 @@
 // So few identities and articles that generated records often overlap.
 import random
-import ./gift_links { LinkName }
-import ./history { Article, Payment }
-import ./readers { Identity }
-import ./records { Grant, LinkUse, Record, Role }
+import ../gift_links { LinkName }
+import ../history { Article, Payment }
+import ../readers { Identity }
+import ../records { Grant, LinkUse, Record, Role }
 
 pub type Browser = phone | laptop | library
 pub type Account = ann | bob

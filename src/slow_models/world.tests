@@ -1,8 +1,8 @@
 // A slow model of a whole run, and of what it prints, written from README.md and NOTES.md. It has
 // no logs or positions: a region that's asked for news sends everything that it knows.
 import ./model
-import ./plots { Event, Place, Plot, Visit, Weather, month_names }
-import ./samples { Account, Browser, SampleRecord, Story, Visitor }
+import ../test_helpers/plots { Event, Place, Plot, Visit, Weather, month_names }
+import ../test_helpers/samples { Account, Browser, SampleRecord, Story, Visitor }
 
 type Facts = Set<(Int, SampleRecord)>  // Each record has its month.
 
