@@ -52,6 +52,21 @@ test "a give can't use the name of a shared link" with scenarios {
   })
 }
 
+test "a read can't use a link that only a later line gives" with scenarios {
+  with_tool(() => {
+    input = """
+      regions east west
+      read east ann tides
+      read east bob tides via pass
+      give east ann pass tides
+      """
+    expect run_command("play", input: input) == CommandResult {
+      exit_code: 1,
+      stderr: "paywall: line 3: no earlier line shares a link called pass\n",
+    }
+  })
+}
+
 test "a refund has to name its article" with scenarios {
   with_tool(() => {
     expect run_command("play", input: "regions east west\nrefund east ann\n") == CommandResult {

@@ -313,3 +313,44 @@ test "a refunded article can be read and given, and covers a name that's joined 
       """,
   )
 }
+
+test "a link to a refunded article makes it a gift, takes a place and returns no second credit" {
+  expect_to_print(
+    """
+      regions east west
+      allowance 2
+      places 1
+      read east ann tides
+      give east ann pass tides
+      read east bob tides
+      read east bob vote
+      refund east bob tides
+      read east bob tides via pass
+      read east cleo tides via pass
+      """,
+    """
+      Readers get 2 free articles a month.
+
+      t=0    east     ann reads tides: opened for a credit, 1 left in 2027-01
+      t=0    east     ann gives tides as pass: made, 1 to give in 2027-01
+      t=0    east     bob reads tides: opened for a credit, 1 left in 2027-01
+      t=0    east     bob reads vote: opened for a credit, 0 left in 2027-01
+      t=0    east     bob asks for a refund of tides: refunded, 1 left in 2027-01
+      t=0    east     bob reads tides via pass: opened as a gift, 1 left in 2027-01
+      t=0    east     cleo reads tides via pass (link is full): opened for a credit, 1 left in 2027-01
+      t=5    network  settles: every region is up, and has heard from the others
+
+      month    charged  gifted  allowance  reader
+      2027-01        1       0  1 left     ann
+      2027-01        1       1  1 left     bob
+      2027-01        1       0  1 left     cleo
+
+      Extra articles given away during splits: 0
+      Extra articles given away while news was on its way: 0
+      Refusals for lack of news: 0
+      Gift links given: 1
+        pass to tides, by ann in 2027-01: 1 taken
+      Messages: 8 sent, 0 repeated, 0 lost
+      """,
+  )
+}

@@ -112,3 +112,36 @@ test "a lone carriage return ends a line, and a comment" {
       """,
   )
 }
+
+test "when a setting is given twice, the later one wins" {
+  expect_to_print(
+    """
+      regions east west
+      allowance 1
+      allowance 2
+      network delay 1 delay 5
+      read east ann tides
+      wait 9
+      read west ann tides
+      wait 1
+      read west ann vote
+      """,
+    """
+      Readers get 2 free articles a month.
+
+      t=0    network  has delay 5..5, loss 0%, repeats 0%
+      t=0    east     ann reads tides: opened for a credit, 1 left in 2027-01
+      t=9    west     ann reads tides: opened for a credit, 1 left in 2027-01
+      t=10   west     ann reads vote: opened for a credit, 0 left in 2027-01
+      t=16   network  settles: every region is up, and has heard from the others
+
+      month    charged  gifted  allowance  reader
+      2027-01        2       0  0 left     ann
+
+      Extra articles given away during splits: 0
+      Extra articles given away while news was on its way: 0
+      Refusals for lack of news: 0
+      Messages: 40 sent, 0 repeated, 0 lost
+      """,
+  )
+}

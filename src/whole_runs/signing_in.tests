@@ -297,3 +297,49 @@ test "a read by a gift link joins, and one at a region that's down doesn't" {
       """,
   )
 }
+
+test "a give that makes no link joins, and a give or a refund at a region that's down doesn't" {
+  expect_to_print(
+    """
+      regions east west
+      sign-in east anon-1 ann
+      sign-in east anon-2 ann
+      sign-in east anon-3 ann
+      month 2027-02
+      read east ann tides
+      crash west
+      give west anon-1 pass tides
+      refund west anon-2 tides
+      give east anon-3 spare vote
+      """,
+    """
+      Readers get 3 free articles a month.
+
+      t=0    east     anon-1 signs in as ann: 3 left in 2027-01
+      t=0    east     anon-2 signs in as ann: 3 left in 2027-01
+      t=0    east     anon-3 signs in as ann: 3 left in 2027-01
+      t=0    east     clock says 2027-02
+      t=0    west     clock says 2027-02
+      t=0    east     ann reads tides: opened for a credit, 2 left in 2027-02
+      t=0    west     crashes
+      t=0    west     anon-1 gives tides as pass: no answer, the region is down
+      t=0    west     anon-2 asks for a refund of tides: no answer, the region is down
+      t=0    east     anon-3 gives vote as spare: not opened, 2 to give in 2027-02
+      t=0    west     restarts
+      t=5    network  settles: every region is up, and has heard from the others
+
+      month    charged  gifted  allowance  reader
+      2027-01        0       0  3 left     ann + anon-1 + anon-2 + anon-3
+
+      month    charged  gifted  allowance  reader
+      2027-02        0       0  3 left     anon-1
+      2027-02        1       0  2 left     ann + anon-3
+      2027-02        0       0  3 left     anon-2
+
+      Extra articles given away during splits: 0
+      Extra articles given away while news was on its way: 0
+      Refusals for lack of news: 0
+      Messages: 10 sent, 0 repeated, 0 lost
+      """,
+  )
+}
