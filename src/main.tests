@@ -10,7 +10,7 @@ fn with_tool(scene: fn()) {
   scenarios.run(main, autostart: false, files: [("short", "regions east\n")], scene)
 }
 
-fn output_of(input: Str) -> Text {
+fn stdout_of_play(input: Str) -> Text {
   result = run_command("play", input: input)
   expect result.exit_code == 0 and result.stderr == ""
   result.stdout
@@ -26,7 +26,7 @@ test "the sample scenarios" with scenarios {
 
 test "a link to another article, or one that was never made, is no gift" with scenarios {
   with_tool(() => {
-    output = output_of("""
+    output = stdout_of_play("""
       regions east west
       allowance 1
       share east pass tides
@@ -97,7 +97,7 @@ test "a mistake's line number counts each kind of line end, in a file or on inpu
 
 test "a clock that goes back takes nothing away" with scenarios {
   with_tool(() => {
-    output = output_of("regions east\nread east ann tides\nmonth 2026-12\nread east ann tides")
+    output = stdout_of_play("regions east\nread east ann tides\nmonth 2026-12\nread east ann tides")
     expect output.contains("clock says 2026-12, but stays in 2027-01\n")
     expect output.contains("ann reads tides: opened again for free, 2 left in 2027-01\n")
   })

@@ -2,9 +2,10 @@
 import random
 import tasks
 import ./months
-import ./test_helpers/samples { pick }
 import ./scenario { parse }
 import ./simulation
+import ./test_helpers/playing { printed_by }
+import ./test_helpers/samples { pick }
 
 fn expect_to_play_within(bytes: Int, text: Str) {
   parsed = parse(text)
@@ -83,9 +84,8 @@ fn Draft.add_stretch(edit self) {
 }
 
 fn messages_sent_in(text: Str) -> Int {
-  var last = ""
-  simulation.play(parse(text), piece => { last = piece })
-  totals = last.cut_last_text("Messages: ").1 else panic("the report ends with the messages")
+  output = printed_by(text)
+  totals = output.cut_last_text("Messages: ").1 else panic("the report ends with the messages")
   totals.cut(' ').0.to_int() else panic("their count comes first")
 }
 

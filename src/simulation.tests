@@ -1,15 +1,11 @@
-import ./test_helpers/plots { Climate, Place, Theme }
-import ./test_helpers/samples { Account, Story }
 import ./scenario { parse }
 import ./slow_models/world { World }
+import ./test_helpers/playing { printed_by }
+import ./test_helpers/plots { Climate, Place, Theme }
+import ./test_helpers/samples { Account, Story }
 
-fn printed_by(text: Str) -> Text {
-  var output = ""
-  play(parse(text), piece => output.add(piece))
-  output
-}
-
-fn output_of(text: Str) -> Text { printed_by("regions east west\nallowance 1\n{text}") }
+// Plays the steps in two regions, whose readers get one article a month.
+fn printed_by_steps(steps: Str) -> Text { printed_by("regions east west\nallowance 1\n{steps}") }
 
 fn totals(during_splits: Int, on_its_way: Int, refusals: Int) -> List<Text> {
   [
@@ -20,7 +16,7 @@ fn totals(during_splits: Int, on_its_way: Int, refusals: Int) -> List<Text> {
 }
 
 fn totals_of(text: Str) -> List<Text> {
-  output_of(text)
+  printed_by_steps(text)
     .lines()
     .filter(line => line.starts_with("Extra") or line.starts_with("Refusals"))
     .map(line => Text(line))
@@ -44,7 +40,8 @@ test "the same article on both sides, a gift and a new month give away nothing e
 test "going over the limit by signing in isn't extra, but outrunning a sign-in is" {
   joined_late = "read east ann tides\nread east anon-1 vote\nsign-in east anon-1 ann"
   expect totals_of(joined_late) == totals(0, 0, 0)
-  expect output_of(joined_late).contains("anon-1 signs in as ann: 0 left (1 over) in 2027-01")
+  expect printed_by_steps(joined_late)
+    .contains("anon-1 signs in as ann: 0 left (1 over) in 2027-01")
 
   expect totals_of(
     "split east\nread east ann tides\nsign-in east anon-1 ann\nread west anon-1 vote"
@@ -53,7 +50,7 @@ test "going over the limit by signing in isn't extra, but outrunning a sign-in i
 
 test "a browser stays signed in when the month turns, and at a region that never heard of it" {
   between = each("month 2027-02", "crash east\nmonth 2028-01", "split east")
-  output = output_of(
+  output = printed_by_steps(
     "sign-in east anon-1 ann\n{between}\nread west ann tides\nread west anon-1 tides\nread west anon-1 vote"
   )
   expect output.contains("anon-1 reads tides: opened again for free, 0 left")
@@ -63,7 +60,7 @@ test "a browser stays signed in when the month turns, and at a region that never
 test "a region that hasn't heard of a grant may refuse it, and that's counted" {
   text = "split east\nread east ann tides\nread west ann vote\nread west ann tides"
   expect totals_of(text) == totals(1, 0, 1)
-  expect output_of(text)
+  expect printed_by_steps(text)
     .contains("ann reads tides: refused, 0 left in 2027-01 [for lack of news]\n")
 }
 
@@ -87,14 +84,15 @@ test "with no gifts or sign-ins, the extras are the articles that readers got be
 }
 
 test "a restart says which months it drops, even when it's the one after the last step" {
-  output = output_of("read east ann tides\ncrash east\nmonth 2027-03\n{each("restart east", "")}")
+  output =
+    printed_by_steps("read east ann tides\ncrash east\nmonth 2027-03\n{each("restart east", "")}")
   expect output.contains("t=0    east     restarts, drops 2027-01\n")
 }
 
 const ann_gives_pass = "places 2\nread east ann tides\ngive east ann pass tides\n"
 
 test "a give lists its reader even at a region that's down, and reports no link unless it made one" {
-  output = output_of("crash east\ngive east ann pass tides\ngive west anon-1 spare tides")
+  output = printed_by_steps("crash east\ngive east ann pass tides\ngive west anon-1 spare tides")
   expect output.contains("1 left     ann\n") and output.contains("1 left     anon-1\n")
   expect not output.contains("Gift links given")
 }
@@ -107,7 +105,7 @@ test "the count of extras hears of the join in a give that makes no link" {
 
 test "a gift is extra if a sign-in elsewhere had made the link the reader's own" {
   joined = "sign-in east anon-1 ann\nsign-in east anon-1 bob"
-  output = output_of(
+  output = printed_by_steps(
     "{ann_gives_pass}month 2027-02\nread east ann vote\n{joined}\nread west bob tides via pass"
   )
   expect output.contains("via pass: opened as a gift, 1 left in 2027-02 [extra]\n")
@@ -116,7 +114,7 @@ test "a gift is extra if a sign-in elsewhere had made the link the reader's own"
 test "a charge isn't extra if its link only seemed full" {
   filled = "read east anon-1 tides via pass\nread east bob tides via pass"
   elsewhere = "sign-in west anon-1 bob\nread west cleo vote"
-  output = output_of("{ann_gives_pass}{filled}\n{elsewhere}\nread east cleo tides via pass")
+  output = printed_by_steps("{ann_gives_pass}{filled}\n{elsewhere}\nread east cleo tides via pass")
   expect output.contains("(link is full): opened for a credit, 0 left in 2027-01\n")
   expect output.contains("0 left (1 over)  cleo\n")
 }
@@ -124,7 +122,7 @@ test "a charge isn't extra if its link only seemed full" {
 test "one month's free places don't make up for another's excess, even once both are dropped" {
   january =
     "read east bob tides via pass\nread east cleo tides via pass\nread west dev tides via pass"
-  output = output_of(
+  output = printed_by_steps(
     "{ann_gives_pass}{january}\nmonth 2027-02\nread east bob tides via pass\nmonth 2028-01"
   )
   expect output.contains("  pass to tides, by ann in 2027-01: 4 taken (1 over)\n")
@@ -134,31 +132,31 @@ const ann_is_refunded = "read east ann tides\nrefund east ann tides\n"
 
 test "a refunded article opens for free with no credit left, after a crash and elsewhere" {
   between = each("read east", "crash east\nrestart east\nread east", "wait 2\nread west")
-  expect output_of("{ann_is_refunded}read east ann vote\n{between} ann tides")
+  expect printed_by_steps("{ann_is_refunded}read east ann vote\n{between} ann tides")
     .contains("ann reads tides: opened again for free, 0 left in 2027-01\n")
 }
 
 test "a refund also undoes the charge that a region makes before it hears, which isn't extra" {
-  output = output_of("split east\n{ann_is_refunded}read east ann vote\nread west ann tides")
+  output = printed_by_steps("split east\n{ann_is_refunded}read east ann vote\nread west ann tides")
   expect output.contains("west     ann reads tides: opened for a credit, 0 left in 2027-01\n")
   expect output.contains("2027-01        1       0  0 left     ann\n")
 }
 
 test "a refund leaves another name's charge alone, until the two are one reader" {
   both_paid = "read east anon-1 tides\n{ann_is_refunded}"
-  expect output_of(both_paid).contains("2027-01        1       0  0 left     anon-1\n")
-  expect output_of("{both_paid}sign-in east anon-1 ann\nrefund east anon-1 tides")
+  expect printed_by_steps(both_paid).contains("2027-01        1       0  0 left     anon-1\n")
+  expect printed_by_steps("{both_paid}sign-in east anon-1 ann\nrefund east anon-1 tides")
     .contains("anon-1 asks for a refund of tides: not charged, 1 left in 2027-01\n")
 }
 
 test "a refund by a region whose clock is behind leaves this month's charge" {
-  output = output_of("month 2027-02 west\nread west ann tides\nwait 2\n{ann_is_refunded}")
+  output = printed_by_steps("month 2027-02 west\nread west ann tides\nwait 2\n{ann_is_refunded}")
   expect output.contains("2027-01        0       0  1 left     ann\n")
   expect output.contains("2027-02        1       0  0 left     ann\n")
 }
 
 test "a refund lists its reader even at a region that's down, and joins nothing there" {
-  output = output_of(
+  output = printed_by_steps(
     "sign-in east anon-1 ann\nmonth 2027-03\ncrash east\nrefund east anon-1 tides\nrefund east bob tides"
   )
   expect output.contains("1 left     anon-1\n") and output.contains("1 left     bob\n")
