@@ -2,22 +2,11 @@ import random
 import sim
 import ./history { Article }
 import ./ledger { Ledger }
-import ./slow_models/model
 import ./node { Request }
 import ./readers { Identity }
+import ./slow_models/model
+import ./test_helpers/newspaper { january, new_cluster }
 import ./test_helpers/samples { Account, Browser, SampleRecord, Story, Visitor, pick, visitors }
-
-const january: Month = 2027 * 12
-const allowance = 2
-
-fn new_cluster(seed: u64) -> Cluster {
-  Cluster(
-    Policy { allowance, gifts: 2, places: 2, gift_key: "the newspaper's key" },
-    3,
-    january,
-    seed,
-  )
-}
 
 test "a record is passed on by a region that heard it, after its own has crashed" {
   var cluster = new_cluster(1)

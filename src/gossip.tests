@@ -1,20 +1,16 @@
 import ./history { Article }
-import ./node { Policy, Request }
+import ./node { Request }
 import ./readers { Identity }
+import ./test_helpers/newspaper { january, new_node }
 
-const january: Month = 2027 * 12
 const ann = Identity("ann")
-
-fn new_node() -> Node {
-  Node(Policy { allowance: 3, gifts: 2, places: 2, gift_key: "the newspaper's key" }, january)
-}
 
 fn read_as_ann(edit node: Node, article: Str) {
   _ = node.open(Request { identity: ann, article: Article(article) })
 }
 
 test "a node is sent only what it hasn't seen" {
-  var east = new_node(), west = new_node(), progress = Progress()
+  var east = new_node(allowance: 3), west = new_node(allowance: 3), progress = Progress()
   read_as_ann(edit east, "tides")
   for news in answer(east, progress.ask(west)) { progress.receive(edit west, news) }
   expect answer(east, progress.ask(west)).is_empty()
@@ -24,7 +20,7 @@ test "a node is sent only what it hasn't seen" {
 }
 
 test "news that's overtaken or repeated neither charges again nor loses the place" {
-  var east = new_node(), west = new_node(), progress = Progress()
+  var east = new_node(allowance: 3), west = new_node(allowance: 3), progress = Progress()
   read_as_ann(edit east, "tides")
   first = answer(east, progress.ask(west))
   read_as_ann(edit east, "vote")
@@ -36,7 +32,7 @@ test "news that's overtaken or repeated neither charges again nor loses the plac
 }
 
 test "a node isn't sent a month that it has dropped" {
-  var east = new_node(), west = new_node(), progress = Progress()
+  var east = new_node(allowance: 3), west = new_node(allowance: 3), progress = Progress()
   read_as_ann(edit east, "tides")
   west.set_clock(january + 1)
   expect answer(east, progress.ask(west)).size == 1

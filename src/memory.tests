@@ -4,6 +4,7 @@ import tasks
 import ./months
 import ./scenario { parse }
 import ./simulation
+import ./test_helpers/newspaper { january }
 import ./test_helpers/playing { printed_by }
 import ./test_helpers/samples { pick }
 
@@ -28,7 +29,7 @@ test "restarts take as little memory on a slow network as on a quick one" {
 fn months_piled_up_at_west(count: Size) -> Text {
   List
     .filled_by(count, month => {
-      "month {months.name(2027 * 12 + month)} east\nread east ann tides\nwait 2\n"
+      "month {months.name(january + month)} east\nread east ann tides\nwait 2\n"
     })
     .join("")
 }
@@ -58,7 +59,7 @@ fn Draft.read(edit self, region: Str) {
 }
 
 fn Draft.read_in_month(edit self, region: Str, month: Size) {
-  @text += "month {months.name(2027 * 12 + month)} {region}\n"
+  @text += "month {months.name(january + month)} {region}\n"
   @read(region)
   @text += "wait 2\n"
 }

@@ -1,11 +1,6 @@
 import ./access { Verdict }
 import ./records { Grant }
-
-const january: Month = 2027 * 12
-
-fn new_node() -> Node {
-  Node(Policy { allowance: 2, gifts: 2, places: 2, gift_key: "the newspaper's key" }, january)
-}
+import ./test_helpers/newspaper { january, new_node }
 
 fn Node.read(edit self, identity: Str, article: Str, link: GiftLink? = none) -> Verdict {
   @open(Request { identity: Identity(identity), article: Article(article), link }).verdict
