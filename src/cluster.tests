@@ -1,5 +1,4 @@
 import random
-import sim
 import ./history { Article }
 import ./ledger { Ledger }
 import ./node { Request }
@@ -202,56 +201,4 @@ test "two regions still share January's records after the one that made them has
   cluster.set_clock(0, january + 2)
 
   expect cluster.settle().map(node => node.credits_left(Identity("ann"))) == [2, 0, 0]
-}
-
-fn read_as_new_reader(edit cluster: Cluster, region: Region, number: Int) {
-  _ = cluster.open(region, Request { identity: Identity("r{number}"), article: Article("tides") })
-}
-
-fn bytes_to_spread_a_backlog(delay: u32) -> Int {
-  var cluster = new_cluster(1)
-  cluster.set_faults(Faults { min_delay: delay, max_delay: delay })
-  for number in 0..500 { read_as_new_reader(edit cluster, 0, number) }
-
-  bytes = sim.bytes_allocated(() => {
-    for _ in 0..200 { cluster.tick() }
-  })
-
-  expect cluster.running(2).credits_left(Identity("r499")) == 1
-  bytes
-}
-
-test "a backlog takes little more memory to spread on a slow network than on a quick one" {
-  expect bytes_to_spread_a_backlog(delay: 50) < 2 * bytes_to_spread_a_backlog(delay: 1)
-}
-
-// Delays, repeats and losses cause more messages, but what each one costs doesn't depend on them.
-test "memory grows with the messages plus the records, and not with their product" (seed: u64) {
-  var cluster = new_cluster(seed), rng = random.stream(seed, 1), record_count = 0
-  bytes = sim.bytes_allocated(() => {
-    for _ in 0..3 {
-      max_delay = u32(rng.between(0, 60))
-      cluster.set_faults(Faults {
-        min_delay: u32(rng.between(0, max_delay)),
-        max_delay,
-        loss: rng.between(0, 100),
-        repeats: rng.between(0, 100),
-      })
-
-      if rng.chance(0.3) { cluster.split([[rng.below(3)]]) } else { cluster.heal() }
-      if rng.chance(0.3) { cluster.set_clock(rng.below(3), january + rng.below(4)) }
-      for tick in 0..60 {
-        for _ in 0..rng.between(0, if tick == 0 { 200 } else { 2 }) {
-          read_as_new_reader(edit cluster, rng.below(3), record_count)
-          record_count += 1
-        }
-
-        cluster.tick()
-      }
-    }
-
-    _ = cluster.settle()
-  })
-
-  expect bytes <= 1000 * cluster.network.traffic.sent + 10_000 * record_count
 }

@@ -1,10 +1,17 @@
-// How much memory whole runs hold at once. A limit counts that, and not what they've freed.
+// How much memory a run takes. The tests of scenarios limit what's held at once, which leaves out
+// what has been freed. Those of a cluster, at the end, count all that's allocated.
 import random
+import sim
 import tasks
+import ./cluster { Cluster }
+import ./history { Article }
 import ./months
+import ./network { Faults, Region }
+import ./node { Request }
+import ./readers { Identity }
 import ./scenario { parse }
 import ./simulation
-import ./test_helpers/newspaper { january }
+import ./test_helpers/newspaper { january, new_cluster }
 import ./test_helpers/playing { printed_by }
 import ./test_helpers/samples { pick }
 
@@ -118,4 +125,56 @@ test "with clocks far apart, a run holds no more than so much for each message a
   }
 
   draft.expect_memory_to_keep_in_step()
+}
+
+fn read_as_new_reader(edit cluster: Cluster, region: Region, number: Int) {
+  _ = cluster.open(region, Request { identity: Identity("r{number}"), article: Article("tides") })
+}
+
+fn bytes_to_spread_a_backlog(delay: u32) -> Int {
+  var cluster = new_cluster(1)
+  cluster.set_faults(Faults { min_delay: delay, max_delay: delay })
+  for number in 0..500 { read_as_new_reader(edit cluster, 0, number) }
+
+  bytes = sim.bytes_allocated(() => {
+    for _ in 0..200 { cluster.tick() }
+  })
+
+  expect cluster.running(2).credits_left(Identity("r499")) == 1
+  bytes
+}
+
+test "a backlog takes little more memory to spread on a slow network than on a quick one" {
+  expect bytes_to_spread_a_backlog(delay: 50) < 2 * bytes_to_spread_a_backlog(delay: 1)
+}
+
+// Delays, repeats and losses cause more messages, but what each one costs doesn't depend on them.
+test "memory grows with the messages plus the records, and not with their product" (seed: u64) {
+  var cluster = new_cluster(seed), rng = random.stream(seed, 1), record_count = 0
+  bytes = sim.bytes_allocated(() => {
+    for _ in 0..3 {
+      max_delay = u32(rng.between(0, 60))
+      cluster.set_faults(Faults {
+        min_delay: u32(rng.between(0, max_delay)),
+        max_delay,
+        loss: rng.between(0, 100),
+        repeats: rng.between(0, 100),
+      })
+
+      if rng.chance(0.3) { cluster.split([[rng.below(3)]]) } else { cluster.heal() }
+      if rng.chance(0.3) { cluster.set_clock(rng.below(3), january + rng.below(4)) }
+      for tick in 0..60 {
+        for _ in 0..rng.between(0, if tick == 0 { 200 } else { 2 }) {
+          read_as_new_reader(edit cluster, rng.below(3), record_count)
+          record_count += 1
+        }
+
+        cluster.tick()
+      }
+    }
+
+    _ = cluster.settle()
+  })
+
+  expect bytes <= 1000 * cluster.network.traffic.sent + 10_000 * record_count
 }
