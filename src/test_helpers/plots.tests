@@ -80,7 +80,7 @@ pub fn draw(seed: u64, event_count: Size, climate: Climate, theme: Theme) -> Plo
     if theme == :giving and author.rng.chance(0.15) {
       events += author.gift()
     } else if theme == :refunding and author.rng.chance(0.25) {
-      events += if author.rng.chance(0.15) { author.gift() } else { author.mistake() }
+      events += if author.rng.chance(0.15) { author.gift() } else { author.refund() }
     } else {
       events.push(author.event())
     }
@@ -118,7 +118,7 @@ fn Author.gift(edit self) -> List<Event> {
 }
 
 // Someone asks for a refund of what they may have read, and may ask for it, or read it, elsewhere.
-fn Author.mistake(edit self) -> List<Event> {
+fn Author.refund(edit self) -> List<Event> {
   visit = @visit(pick(edit @rng, Place.all))
   elsewhere = pick(edit @rng, Place.all)
   var events = List<Event>()
