@@ -228,57 +228,49 @@ test "on an erratic network, what's printed is the model's, given the news that 
   expect_same_lines(ending, world.finish())
 }
 
-fn drawn_outputs(climate: Climate, theme: Theme) -> List<Text> {
-  List.filled_by(100, seed => printed_by(plots.draw(u64(seed), 150, climate, theme).text()))
-}
-
-test "the drawn scenarios often reach each kind of outcome" {
-  outputs = drawn_outputs(each(Climate.all), :reading)
-  for outcome in [
-    "opened again for free",
-    "opened as a gift",
-    "not a valid link",
-    "the region is down",
-    "over)",
-    "[extra]",
-    "[for lack of news]",
-    "during splits: 1",
-    "on its way: 1",
-    "but stays in",
-    "drops",
-  ] {
-    expect outputs.count(output => output.contains(outcome)) >= 10
+fn outcomes_to_reach(theme: Theme) -> List<Text> {
+  match theme {
+    :reading => [
+      "opened again for free",
+      "opened as a gift",
+      "not a valid link",
+      "the region is down",
+      "over)",
+      "[extra]",
+      "[for lack of news]",
+      "during splits: 1",
+      "on its way: 1",
+      "but stays in",
+      "drops",
+    ]
+    :giving => [
+      ": made",
+      "not signed in",
+      "not opened",
+      "refused, 0 to give",
+      "to give (1 over)",
+      "(expired)",
+      "(own link)",
+      "(link is full)",
+      "taken (1 over)",
+    ]
+    :refunding => [
+      "refunded, 1 left",
+      "refunded, 0 left in",
+      "refunded, 0 left (1 over)",
+      "not charged",
+      "refund of tides: no answer",
+      "[extra]",
+      "[for lack of news]",
+    ]
   }
 }
 
-test "the drawn scenarios often reach each outcome of giving" {
-  outputs = drawn_outputs(each(Climate.all), :giving)
-  for outcome in [
-    ": made",
-    "not signed in",
-    "not opened",
-    "refused, 0 to give",
-    "to give (1 over)",
-    "(expired)",
-    "(own link)",
-    "(link is full)",
-    "taken (1 over)",
-  ] {
-    expect outputs.count(output => output.contains(outcome)) >= 10
-  }
-}
-
-test "the drawn scenarios often reach each outcome of a refund" {
-  outputs = drawn_outputs(each(Climate.all), :refunding)
-  for outcome in [
-    "refunded, 1 left",
-    "refunded, 0 left in",
-    "refunded, 0 left (1 over)",
-    "not charged",
-    "refund of tides: no answer",
-    "[extra]",
-    "[for lack of news]",
-  ] {
+test "the drawn scenarios often reach each outcome of their theme" {
+  (climate, theme) = (each(Climate.all), each(Theme.all))
+  outputs =
+    List.filled_by(100, seed => printed_by(plots.draw(u64(seed), 150, climate, theme).text()))
+  for outcome in outcomes_to_reach(theme) {
     expect outputs.count(output => output.contains(outcome)) >= 10
   }
 }
