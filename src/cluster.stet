@@ -6,7 +6,7 @@ import ./gossip { Message, Progress }
 import ./months { Month }
 import ./network { Envelope, Faults, Network, Region }
 import ./node {
-  Disk, Node, Offer, OfferOutcome, Policy, RefundOutcome, RefundRequest, Request, past_months_kept,
+  Disk, Node, Offer, GiveOutcome, Policy, RefundOutcome, RefundRequest, Request, past_months_kept,
 }
 import ./positions { Positions }
 import ./readers { Identity }
@@ -121,7 +121,7 @@ pub fn Cluster.kept_months(self, region: Region) -> List<Month> {
 }
 
 // Returns none while the region is down.
-pub fn Cluster.open(edit self, region: Region, request: Request) -> Answer? {
+pub fn Cluster.read(edit self, region: Region, request: Request) -> Answer? {
   // A region that's up always answers, and never needs the network.
   claim (result is not none) == (old @machines[region] is :up(_))
   claim identical(@network, old @network)
@@ -141,7 +141,7 @@ pub fn Cluster.open(edit self, region: Region, request: Request) -> Answer? {
   }
 
   reply = if edit @machines[region] is :up(running) {
-    some(running.node.open(request))
+    some(running.node.read(request))
   } else {
     none
   }
@@ -151,7 +151,7 @@ pub fn Cluster.open(edit self, region: Region, request: Request) -> Answer? {
 }
 
 // Returns none while the region is down.
-pub fn Cluster.give(edit self, region: Region, offer: Offer) -> OfferOutcome? {
+pub fn Cluster.give(edit self, region: Region, offer: Offer) -> GiveOutcome? {
   // A region that's up always answers, and never needs the network.
   claim (result is not none) == (old @machines[region] is :up(_))
   claim identical(@network, old @network)

@@ -10,7 +10,7 @@ import ./test_helpers/samples { Account, Browser, SampleRecord, Story, Visitor, 
 test "a record is passed on by a region that heard it, after its own has crashed" {
   var cluster = new_cluster(1)
   cluster.split([[2]])
-  _ = cluster.open(0, Request { identity: Identity("ann"), article: Article("tides") })
+  _ = cluster.read(0, Request { identity: Identity("ann"), article: Article("tides") })
   for _ in 0..2 { cluster.tick() }
   expect cluster.running(2).credits_left(Identity("ann")) == 2
 
@@ -31,9 +31,9 @@ test "a region that's down at the turn of the month restarts in the new one" {
 test "news that answers an ask from before a crash leaves no gap" {
   var cluster = new_cluster(1)
   cluster.split([[2]])
-  _ = cluster.open(0, Request { identity: Identity("ann"), article: Article("tides") })
+  _ = cluster.read(0, Request { identity: Identity("ann"), article: Article("tides") })
   for _ in 0..2 { cluster.tick() }
-  _ = cluster.open(0, Request { identity: Identity("ann"), article: Article("vote") })
+  _ = cluster.read(0, Request { identity: Identity("ann"), article: Article("vote") })
   cluster.tick()  // The second record is now on its way, without the first.
 
   crashed = each(0, 1)
@@ -75,7 +75,7 @@ fn Witness.read(
   }
 
   left_before = joined.credits_left(visitor.identity())
-  verdict = cluster.open(region, request)?.verdict else panic("a region that's up always answers")
+  verdict = cluster.read(region, request)?.verdict else panic("a region that's up always answers")
   node = cluster.running(region)
   left_after = node.credits_left(visitor.identity())
 
@@ -195,8 +195,8 @@ test "with clocks that are months apart, the regions that keep a month agree on 
 test "two regions still share January's records after the one that made them has dropped it" {
   var cluster = new_cluster(1)
   cluster.split([[2]])
-  _ = cluster.open(0, Request { identity: Identity("ann"), article: Article("tides") })
-  _ = cluster.open(2, Request { identity: Identity("ann"), article: Article("vote") })
+  _ = cluster.read(0, Request { identity: Identity("ann"), article: Article("tides") })
+  _ = cluster.read(2, Request { identity: Identity("ann"), article: Article("vote") })
   for _ in 0..2 { cluster.tick() }
   cluster.set_clock(0, january + 2)
 

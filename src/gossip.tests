@@ -6,7 +6,7 @@ import ./test_helpers/newspaper { january, new_node }
 const ann = Identity("ann")
 
 fn read_as_ann(edit node: Node, article: Str) {
-  _ = node.open(Request { identity: ann, article: Article(article) })
+  _ = node.read(Request { identity: ann, article: Article(article) })
 }
 
 test "a node is sent only what it hasn't seen" {

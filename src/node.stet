@@ -37,7 +37,7 @@ pub data Request {
 // A reader asks for a link to give away.
 pub data Offer { identity: Identity, article: Article, name: LinkName, account: Identity? = none }
 
-pub type OfferOutcome = made(GiftLink) | not_signed_in | not_opened | refused
+pub type GiveOutcome = made(GiftLink) | not_signed_in | not_opened | refused
 
 // A reader asks to have the charge for an article undone.
 pub data RefundRequest { identity: Identity, article: Article, account: Identity? = none }
@@ -143,7 +143,7 @@ spec fn Node.changed_only(self, month: Month, before: Map<Month, Ledger>) -> Boo
 }
 
 // A signed-in browser is first joined to its account, whatever the verdict then is.
-pub fn Node.open(edit self, request: Request) -> Answer {
+pub fn Node.read(edit self, request: Request) -> Answer {
   spec verdict = result.verdict
   spec before = old @ledgers[@month]
   spec identity = request.identity
@@ -250,11 +250,11 @@ pub fn Node.open(edit self, request: Request) -> Answer {
         or (before.is_either(a, identity, account) and before.is_either(b, identity, account)))
   }
 
-  @answer(request)
+  @decide_read(request)
 }
 
 // Decides from the histories as they're joined now.
-fn Node.answer(edit self, request: Request) -> Answer {
+fn Node.decide_read(edit self, request: Request) -> Answer {
   spec verdict = result.verdict
   spec before = old @ledgers[@month]
   spec identity = request.identity
@@ -338,7 +338,7 @@ fn Node.answer(edit self, request: Request) -> Answer {
 }
 
 // A signed-in browser is first joined to its account, as for a read, and gives in its name.
-pub fn Node.give(edit self, offer: Offer) -> OfferOutcome {
+pub fn Node.give(edit self, offer: Offer) -> GiveOutcome {
   spec before = old @ledgers[@month]
   spec identity = offer.identity
   spec account = offer.account else identity
@@ -380,11 +380,11 @@ pub fn Node.give(edit self, offer: Offer) -> OfferOutcome {
   proof a_pool_is_charged_together(@ledgers[@month], before, identity, account)
   proof a_pool_gives_together(@ledgers[@month], before, identity, account)
   if offer.account is none and is_browser(offer.identity) { return :not_signed_in }
-  @give_as(offer.account else offer.identity, offer)
+  @decide_give(offer.account else offer.identity, offer)
 }
 
 // Decides from the histories as they're joined now.
-fn Node.give_as(edit self, giver: Identity, offer: Offer) -> OfferOutcome {
+fn Node.decide_give(edit self, giver: Identity, offer: Offer) -> GiveOutcome {
   spec before = old @ledgers[@month]
 
   claim if not before.can_read(giver, offer.article) {
@@ -462,11 +462,11 @@ pub fn Node.refund(edit self, request: RefundRequest) -> RefundOutcome {
 
   if request.account is some(signed_in_as) { @sign_in(request.identity, signed_in_as) }
   proof a_pool_is_charged_together(@ledgers[@month], before, identity, account)
-  @undo_charge(request.identity, request.article)
+  @decide_refund(request.identity, request.article)
 }
 
 // Decides from the histories as they're joined now.
-fn Node.undo_charge(edit self, identity: Identity, article: Article) -> RefundOutcome {
+fn Node.decide_refund(edit self, identity: Identity, article: Article) -> RefundOutcome {
   spec before = old @ledgers[@month]
 
   claim (result == :refunded) == before.charged(identity).has(article)

@@ -6,7 +6,7 @@ import ./gift_links { GiftLink, LinkName }
 import ./history { Article }
 import ./months { Month }
 import ./network { Faults, Region }
-import ./node { Node, Offer, OfferOutcome, Policy, RefundOutcome, RefundRequest, Request }
+import ./node { Node, Offer, GiveOutcome, Policy, RefundOutcome, RefundRequest, Request }
 import ./readers { Identity }
 import ./report
 import ./scenario { Give, Read, Scenario, Step }
@@ -95,7 +95,7 @@ fn Simulation.run(edit self, step: Step) -> Text {
 
 fn Simulation.read(edit self, region: Region, read: Read) -> Text {
   // The region is told the reader's own account, and no other.
-  claim before Cluster.open(_, _, sent) {
+  claim before Cluster.read(_, _, sent) {
     sent.identity == read.identity and sent.account == (old @accounts).get(read.identity)
   }
 
@@ -112,7 +112,7 @@ fn Simulation.read(edit self, region: Region, read: Read) -> Text {
     action += " via {name}"
   }
 
-  answer = @cluster.open(region, request) else return unanswered(action)
+  answer = @cluster.read(region, request) else return unanswered(action)
   node = @cluster.running(region)
   if answer.link is :ignored(problem) { action += " ({describe_problem(problem)})" }
   outcome = "{describe_verdict(answer.verdict)}, {report.balance(node, read.identity)}"
@@ -156,7 +156,7 @@ fn Simulation.give(edit self, region: Region, give: Give) -> Text {
     @audit.see_link(GivenLink { terms, article })
   }
 
-  "{action}: {describe_outcome(outcome)}, {report.links_to_give(node, identity)}"
+  "{action}: {describe_give(outcome)}, {report.links_to_give(node, identity)}"
 }
 
 fn Simulation.refund(edit self, region: Region, identity: Identity, article: Article) -> Text {
@@ -222,7 +222,7 @@ table describe_verdict(verdict: Verdict) -> Str {
   :refused  => "refused"
 }
 
-table describe_outcome(outcome: OfferOutcome) -> Str {
+table describe_give(outcome: GiveOutcome) -> Str {
   :made(_)       => "made"
   :not_signed_in => "not signed in"
   :not_opened    => "not opened"

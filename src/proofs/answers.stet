@@ -52,7 +52,7 @@ proof fn nodes_agree_on_a_link(east: Node, west: Node, request: Request, account
   }
 }
 
-// A claim can't call `open`, which edits, so this function makes the calls. It's never run.
+// A claim can't call `read`, which edits, so this function makes the calls. It's never run.
 pub fn nodes_give_the_same_answer(take east: Node, take west: Node, request: Request) -> Bool {
   proved require east.has_heard_from(west) and west.has_heard_from(east)
   proved require east.policy == west.policy and east.month == west.month
@@ -70,7 +70,7 @@ pub fn nodes_give_the_same_answer(take east: Node, take west: Node, request: Req
   )
   proof nodes_agree_on_a_link(east, west, request, account)
   east.credits_left(request.identity) == west.credits_left(request.identity)
-    and east.open(request) == west.open(request)
+    and east.read(request) == west.read(request)
 }
 
 // The reader is left with just what they'd have had with no link. This is never run either.
@@ -87,8 +87,8 @@ pub fn an_expired_or_own_link_gains_nothing(
   claim result
 
   var with_link = copy node, without_link = copy node
-  verdict = with_link.open(request).verdict
-  plain_verdict = without_link.open(Request { ..request, link: none }).verdict
+  verdict = with_link.read(request).verdict
+  plain_verdict = without_link.read(Request { ..request, link: none }).verdict
   proof_only(
     verdict == plain_verdict
       and verdict != :gifted
