@@ -2,12 +2,11 @@
 part proofs/no_gaps, proofs/settling
 
 import ./access { Answer }
+import ./gift_links { GiftLink, LinkName }
 import ./gossip { Message, Progress }
 import ./months { Month }
 import ./network { Envelope, Faults, Network, Region }
-import ./node {
-  Disk, Node, Offer, GiveOutcome, Policy, RefundOutcome, RefundRequest, Request, past_months_kept,
-}
+import ./node { Disk, GiveOutcome, Node, Policy, RefundOutcome, Visit, past_months_kept }
 import ./positions { Positions }
 import ./readers { Identity }
 import ./records { Record, a_longer_log_implies_more, are_joined, follows_from, was_granted }
@@ -32,8 +31,8 @@ spec fn Machine.log(self, month: Month) -> [Record] {
   }
 }
 
-spec fn Machine.has_granted(self, request: Request) -> Bool {
-  was_granted(@log(@month()), request.identity, request.article, :credit)
+spec fn Machine.has_granted(self, visit: Visit) -> Bool {
+  was_granted(@log(@month()), visit.identity, visit.article, :credit)
 }
 
 spec fn Machine.continues(self, before: Machine) -> Bool {
@@ -121,27 +120,27 @@ pub fn Cluster.kept_months(self, region: Region) -> List<Month> {
 }
 
 // Returns none while the region is down.
-pub fn Cluster.read(edit self, region: Region, request: Request) -> Answer? {
+pub fn Cluster.read(edit self, region: Region, visit: Visit, via: GiftLink? = none) -> Answer? {
   // A region that's up always answers, and never needs the network.
   claim (result is not none) == (old @machines[region] is :up(_))
   claim identical(@network, old @network)
 
   // An article that's opened is written down, and one that's written down is never refused.
   claim if result is some(answer) {
-    @machines[region].has_granted(request) == (answer.verdict != :refused)
-      and if (old @machines[region]).has_granted(request) { answer.verdict != :refused }
+    @machines[region].has_granted(visit) == (answer.verdict != :refused)
+      and if (old @machines[region]).has_granted(visit) { answer.verdict != :refused }
   }
 
   // A browser's join is written down too, and it never pays for what its account has there.
-  claim if result is some(answer) and request.account is some(account) {
-    are_joined(@machines[region].log(@machines[region].month()), request.identity, account)
-      and if (old @machines[region]).has_granted(Request { ..request, identity: account }) {
+  claim if result is some(answer) and visit.account is some(account) {
+    are_joined(@machines[region].log(@machines[region].month()), visit.identity, account)
+      and if (old @machines[region]).has_granted(Visit { ..visit, identity: account }) {
         answer.verdict == :reopened or answer.verdict == :gifted
       }
   }
 
   reply = if edit @machines[region] is :up(running) {
-    some(running.node.read(request))
+    some(running.node.read(visit, via))
   } else {
     none
   }
@@ -151,13 +150,13 @@ pub fn Cluster.read(edit self, region: Region, request: Request) -> Answer? {
 }
 
 // Returns none while the region is down.
-pub fn Cluster.give(edit self, region: Region, offer: Offer) -> GiveOutcome? {
+pub fn Cluster.give(edit self, region: Region, visit: Visit, name: LinkName) -> GiveOutcome? {
   // A region that's up always answers, and never needs the network.
   claim (result is not none) == (old @machines[region] is :up(_))
   claim identical(@network, old @network)
 
   outcome = if edit @machines[region] is :up(running) {
-    some(running.node.give(offer))
+    some(running.node.give(visit, name))
   } else {
     none
   }
@@ -167,13 +166,13 @@ pub fn Cluster.give(edit self, region: Region, offer: Offer) -> GiveOutcome? {
 }
 
 // Returns none while the region is down.
-pub fn Cluster.refund(edit self, region: Region, request: RefundRequest) -> RefundOutcome? {
+pub fn Cluster.refund(edit self, region: Region, visit: Visit) -> RefundOutcome? {
   // A region that's up always answers, and never needs the network.
   claim (result is not none) == (old @machines[region] is :up(_))
   claim identical(@network, old @network)
 
   outcome = if edit @machines[region] is :up(running) {
-    some(running.node.refund(request))
+    some(running.node.refund(visit))
   } else {
     none
   }

@@ -1,7 +1,6 @@
 import random
 import ./history { Article }
 import ./ledger { Ledger }
-import ./node { Request }
 import ./readers { Identity }
 import ./slow_models/model
 import ./test_helpers/newspaper { january, new_cluster }
@@ -10,7 +9,7 @@ import ./test_helpers/samples { Account, Browser, SampleRecord, Story, Visitor, 
 test "a record is passed on by a region that heard it, after its own has crashed" {
   var cluster = new_cluster(1)
   cluster.split([[2]])
-  _ = cluster.read(0, Request { identity: Identity("ann"), article: Article("tides") })
+  _ = cluster.read(0, Visit { identity: Identity("ann"), article: Article("tides") })
   for _ in 0..2 { cluster.tick() }
   expect cluster.running(2).credits_left(Identity("ann")) == 2
 
@@ -31,9 +30,9 @@ test "a region that's down at the turn of the month restarts in the new one" {
 test "news that answers an ask from before a crash leaves no gap" {
   var cluster = new_cluster(1)
   cluster.split([[2]])
-  _ = cluster.read(0, Request { identity: Identity("ann"), article: Article("tides") })
+  _ = cluster.read(0, Visit { identity: Identity("ann"), article: Article("tides") })
   for _ in 0..2 { cluster.tick() }
-  _ = cluster.read(0, Request { identity: Identity("ann"), article: Article("vote") })
+  _ = cluster.read(0, Visit { identity: Identity("ann"), article: Article("vote") })
   cluster.tick()  // The second record is now on its way, without the first.
 
   crashed = each(0, 1)
@@ -66,16 +65,17 @@ fn Witness.read(
     none
   }
 
-  var request = Request { identity: visitor.identity(), article: story.article(), link }
+  var visit = Visit { identity: visitor.identity(), article: story.article() }
   var joined = copy cluster.running(region)
   if visitor is :anonymous(browser) and @accounts.get(browser) is some(account) {
-    request.account = Visitor.signed_in(account).identity()
+    visit.account = Visitor.signed_in(account).identity()
     joined.sign_in(visitor.identity(), Visitor.signed_in(account).identity())
     @saw(joined.month, :signed_in(browser, account))
   }
 
   left_before = joined.credits_left(visitor.identity())
-  verdict = cluster.read(region, request)?.verdict else panic("a region that's up always answers")
+  verdict =
+    cluster.read(region, visit, link)?.verdict else panic("a region that's up always answers")
   node = cluster.running(region)
   left_after = node.credits_left(visitor.identity())
 
@@ -195,8 +195,8 @@ test "with clocks that are months apart, the regions that keep a month agree on 
 test "two regions still share January's records after the one that made them has dropped it" {
   var cluster = new_cluster(1)
   cluster.split([[2]])
-  _ = cluster.read(0, Request { identity: Identity("ann"), article: Article("tides") })
-  _ = cluster.read(2, Request { identity: Identity("ann"), article: Article("vote") })
+  _ = cluster.read(0, Visit { identity: Identity("ann"), article: Article("tides") })
+  _ = cluster.read(2, Visit { identity: Identity("ann"), article: Article("vote") })
   for _ in 0..2 { cluster.tick() }
   cluster.set_clock(0, january + 2)
 

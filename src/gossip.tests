@@ -1,12 +1,12 @@
 import ./history { Article }
-import ./node { Request }
+import ./node { Visit }
 import ./readers { Identity }
 import ./test_helpers/newspaper { january, new_node }
 
 const ann = Identity("ann")
 
 fn read_as_ann(edit node: Node, article: Str) {
-  _ = node.read(Request { identity: ann, article: Article(article) })
+  _ = node.read(Visit { identity: ann, article: Article(article) })
 }
 
 test "a node is sent only what it hasn't seen" {

@@ -11,7 +11,7 @@ const articles: List<Text> = ["tides", "vote", "opera", "chess", "rugby", "bees"
 const first_month: Month = 2027 * 12
 const month_count = 3
 
-data Visit { region: Text, identity: Text, article: Text }
+data Read { region: Text, identity: Text, article: Text }
 
 type Author {
   rng: random.Rng,
@@ -23,7 +23,7 @@ type Author {
   down: Text? = none,
   // The article that each link so far is for.
   links: List<Text> = [],
-  last_visit: Visit? = none,
+  last_read: Read? = none,
 }
 
 pub fn scenario(seed: u64, step_count: u32, reader_count: ReaderCount) -> Text {
@@ -95,15 +95,15 @@ fn Author.identity(edit self) -> Text {
 
 fn Author.read(edit self, region: Str) -> Text {
   (identity, article) = (@identity(), @pick(articles))
-  @last_visit = Visit { region, identity, article }
+  @last_read = Read { region, identity, article }
   "read {region} {identity} {article}"
 }
 
 // A reader gives what they last asked for, as they can only give what they've opened.
 fn Author.give(edit self, region: Str) -> Text {
-  visit = @last_visit else return @read(region)
-  @links.push(visit.article)
-  "give {visit.region} {visit.identity} link-{@links.size} {visit.article}"
+  last = @last_read else return @read(region)
+  @links.push(last.article)
+  "give {last.region} {last.identity} link-{@links.size} {last.article}"
 }
 
 fn Author.gift(edit self, region: Str) -> Text {

@@ -7,7 +7,7 @@ import ./cluster { Cluster }
 import ./history { Article }
 import ./months
 import ./network { Faults, Region }
-import ./node { Request }
+import ./node { Visit }
 import ./readers { Identity }
 import ./scenario { parse }
 import ./simulation
@@ -128,7 +128,7 @@ test "with clocks far apart, a run holds no more than so much for each message a
 }
 
 fn read_as_new_reader(edit cluster: Cluster, region: Region, number: Int) {
-  _ = cluster.read(region, Request { identity: Identity("r{number}"), article: Article("tides") })
+  _ = cluster.read(region, Visit { identity: Identity("r{number}"), article: Article("tides") })
 }
 
 fn bytes_to_spread_a_backlog(delay: u32) -> Int {

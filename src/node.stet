@@ -27,21 +27,14 @@ pub data Policy {
   gift_key: GiftKey,
 }
 
-pub data Request {
+// A reader comes about an article: to read it, to give it or to ask for a refund of it.
+pub data Visit {
   identity: Identity,
   article: Article,
-  link: GiftLink? = none,
-  account: Identity? = none,  // A browser that's signed in says so with every request.
+  account: Identity? = none,  // A browser that's signed in says so on every visit.
 }
 
-// A reader asks for a link to give away.
-pub data Offer { identity: Identity, article: Article, name: LinkName, account: Identity? = none }
-
 pub type GiveOutcome = made(GiftLink) | not_signed_in | not_opened | refused
-
-// A reader asks to have the charge for an article undone.
-pub data RefundRequest { identity: Identity, article: Article, account: Identity? = none }
-
 pub type RefundOutcome = refunded | not_charged
 
 // Each month has its own ledger, and only the current one decides anything.
@@ -103,35 +96,28 @@ pub fn Node.make_gift_link(self, article: Article) -> GiftLink {
   gift_links.sign(@policy.gift_key, article)
 }
 
-// A request whose link is for another article, or is forged, is an ordinary one.
-fn Node.judge_link(self, request: Request) -> LinkStatus {
-  link = request.link else return :absent
-  if not link.opens(@policy.gift_key, request.article) { return :ignored(:invalid) }
-  access.judge_link(
-    @current(),
-    @month,
-    @policy.places,
-    request.identity,
-    request.article,
-    link.terms,
-  )
+// A read whose link is for another article, or is forged, is an ordinary one.
+fn Node.judge_link(self, identity: Identity, article: Article, via: GiftLink?) -> LinkStatus {
+  link = via else return :absent
+  if not link.opens(@policy.gift_key, article) { return :ignored(:invalid) }
+  access.judge_link(@current(), @month, @policy.places, identity, article, link.terms)
 }
 
-// What becomes of the request's link, once its reader is joined to `account`.
-spec fn Node.link_status(self, request: Request, account: Identity) -> LinkStatus {
-  link = request.link else return :absent
-  if not link.opens(@policy.gift_key, request.article) { return :ignored(:invalid) }
+// What becomes of the link, once the visitor is joined to their account.
+spec fn Node.link_status(self, visit: Visit, via: GiftLink?) -> LinkStatus {
+  link = via else return :absent
+  if not link.opens(@policy.gift_key, visit.article) { return :ignored(:invalid) }
   terms = link.terms else return :works(none)
   if @month - terms.month >= 2 { return :ignored(:expired) }
 
   ledger = @ledgers[@month]
-  if ledger.is_either(terms.giver, request.identity, account) { return :ignored(:own) }
-  if ledger.is_gifted(request.identity, request.article)
-      or ledger.is_gifted(account, request.article) {
+  account = visit.account else visit.identity
+  if ledger.is_either(terms.giver, visit.identity, account) { return :ignored(:own) }
+  if ledger.is_gifted(visit.identity, visit.article) or ledger.is_gifted(account, visit.article) {
     return :works(none)
   }
 
-  taken = ledger.places_if_joined(terms.name, request.identity, account)
+  taken = ledger.places_if_joined(terms.name, visit.identity, account)
   if taken >= @policy.places { :ignored(:full) } else { :works(terms.name) }
 }
 
@@ -142,14 +128,18 @@ spec fn Node.changed_only(self, month: Month, before: Map<Month, Ledger>) -> Boo
   }
 }
 
-// A signed-in browser is first joined to its account, whatever the verdict then is.
-pub fn Node.read(edit self, request: Request) -> Answer {
+// Every visit begins with this, and the join stands whatever the outcome then is.
+fn Node.join_account(edit self, visit: Visit) {
+  if visit.account is some(account) { @sign_in(visit.identity, account) }
+}
+
+pub fn Node.read(edit self, visit: Visit, via: GiftLink? = none) -> Answer {
   spec verdict = result.verdict
   spec before = old @ledgers[@month]
-  spec identity = request.identity
-  spec article = request.article
-  spec account = request.account else identity  // Anyone else is joined only to themselves.
-  spec status = (old self).link_status(request, account)
+  spec identity = visit.identity
+  spec article = visit.article
+  spec account = visit.account else identity  // Anyone else is joined only to themselves.
+  spec status = (old self).link_status(visit, via)
   spec link_works = status is :works(_)
   spec is_new = not before.can_read(identity, article) and not before.can_read(account, article)
   spec used_before = before.charged_together(identity, account).size()
@@ -220,7 +210,7 @@ pub fn Node.read(edit self, request: Request) -> Answer {
     }
   }
 
-  // A request costs one credit at most, and never one that the reader doesn't have.
+  // A read costs one credit at most, and never one that the reader doesn't have.
   claim if verdict == :charged {
     @current().credits_used(identity) == used_before + 1
       and @current().credits_used(identity) <= @policy.allowance
@@ -240,7 +230,7 @@ pub fn Node.read(edit self, request: Request) -> Answer {
 
   claim @changed_only(@month, old @ledgers)
 
-  if request.account is some(signed_in_as) { @sign_in(request.identity, signed_in_as) }
+  @join_account(visit)
   spec joined = @ledgers[@month]
   proof a_pool_is_charged_together(joined, before, identity, account)
   proof only_a_free_article_returns_a_credit(before, identity, account)
@@ -250,16 +240,14 @@ pub fn Node.read(edit self, request: Request) -> Answer {
         or (before.is_either(a, identity, account) and before.is_either(b, identity, account)))
   }
 
-  @decide_read(request)
+  @decide_read(visit.identity, visit.article, via)
 }
 
 // Decides from the histories as they're joined now.
-fn Node.decide_read(edit self, request: Request) -> Answer {
+fn Node.decide_read(edit self, identity: Identity, article: Article, via: GiftLink?) -> Answer {
   spec verdict = result.verdict
   spec before = old @ledgers[@month]
-  spec identity = request.identity
-  spec article = request.article
-  spec status = (old self).link_status(request, identity)
+  spec status = (old self).link_status(Visit { identity, article }, via)
   spec link_works = status is :works(_)
 
   // Only a new article is refused, and only when there's no gift and no credit.
@@ -307,7 +295,7 @@ fn Node.decide_read(edit self, request: Request) -> Answer {
     }
   }
 
-  // A request costs one credit at most, and never one that the reader doesn't have.
+  // A read costs one credit at most, and never one that the reader doesn't have.
   claim if verdict == :charged {
     @current().credits_used(identity) == before.credits_used(identity) + 1
       and @current().credits_used(identity) <= @policy.allowance
@@ -326,25 +314,25 @@ fn Node.decide_read(edit self, request: Request) -> Answer {
 
   claim @changed_only(@month, old @ledgers)
 
-  link = @judge_link(request)
+  link = @judge_link(identity, article, via)
   edit ledger = @ledgers[@month]
   answer = Answer {
-    verdict: access.decide(ledger, @policy.allowance, request.identity, request.article, link),
+    verdict: access.decide(ledger, @policy.allowance, identity, article, link),
     link,
   }
 
-  access.write_down(edit ledger, request.identity, request.article, answer)
+  access.write_down(edit ledger, identity, article, answer)
   answer
 }
 
-// A signed-in browser is first joined to its account, as for a read, and gives in its name.
-pub fn Node.give(edit self, offer: Offer) -> GiveOutcome {
+// Makes a link that the reader can give away. A signed-in browser gives in its account's name.
+pub fn Node.give(edit self, visit: Visit, name: LinkName) -> GiveOutcome {
   spec before = old @ledgers[@month]
-  spec identity = offer.identity
-  spec account = offer.account else identity
-  spec has_account = offer.account is not none or not Text(identity).starts_with("anon-")
+  spec identity = visit.identity
+  spec account = visit.account else identity
+  spec has_account = visit.account is not none or not Text(identity).starts_with("anon-")
   spec has_article =
-    before.can_read(identity, offer.article) or before.can_read(account, offer.article)
+    before.can_read(identity, visit.article) or before.can_read(account, visit.article)
   spec has_one_left = before.links_together(identity, account).size() < old @policy.gifts
 
   claim match result {
@@ -354,14 +342,14 @@ pub fn Node.give(edit self, offer: Offer) -> GiveOutcome {
     :made(link) => has_account
       and has_article
       and has_one_left
-      and link.terms == Terms { name: offer.name, giver: account, month: @month }
+      and link.terms == Terms { name, giver: account, month: @month }
   }
 
   // A link is counted just if it's made, and none is made beyond the limit.
-  claim every name: LinkName {
-    @current().links_by(identity).has(name)
-      == (before.links_together(identity, account).has(name)
-        or (result is :made(_) and name == offer.name))
+  claim every link: LinkName {
+    @current().links_by(identity).has(link)
+      == (before.links_together(identity, account).has(link)
+        or (result is :made(_) and link == name))
   }
 
   claim if result is :made(_) { @current().links_made(identity) <= @policy.gifts }
@@ -369,69 +357,69 @@ pub fn Node.give(edit self, offer: Offer) -> GiveOutcome {
   // Giving uses no credit and no place, and takes nothing away.
   claim @current().is_same_reader(identity, account)
   claim @current().credits_used(identity) == before.charged_together(identity, account).size()
-  claim every name: LinkName {
-    @current().places_taken(name) == before.places_if_joined(name, identity, account)
+  claim every link: LinkName {
+    @current().places_taken(link) == before.places_if_joined(link, identity, account)
   }
 
   claim @month == old @month and @current().covers(before)
   claim @changed_only(@month, old @ledgers)
 
-  if offer.account is some(signed_in_as) { @sign_in(offer.identity, signed_in_as) }
+  @join_account(visit)
   proof a_pool_is_charged_together(@ledgers[@month], before, identity, account)
   proof a_pool_gives_together(@ledgers[@month], before, identity, account)
-  if offer.account is none and is_browser(offer.identity) { return :not_signed_in }
-  @decide_give(offer.account else offer.identity, offer)
+  if visit.account is none and is_browser(visit.identity) { return :not_signed_in }
+  @decide_give(visit.account else visit.identity, visit.article, name)
 }
 
 // Decides from the histories as they're joined now.
-fn Node.decide_give(edit self, giver: Identity, offer: Offer) -> GiveOutcome {
+fn Node.decide_give(edit self, giver: Identity, article: Article, name: LinkName) -> GiveOutcome {
   spec before = old @ledgers[@month]
 
-  claim if not before.can_read(giver, offer.article) {
+  claim if not before.can_read(giver, article) {
     result == :not_opened
   } else if before.links_made(giver) >= old @policy.gifts {
     result == :refused
   } else {
-    result is :made(link) and link.terms == Terms { name: offer.name, giver, month: @month }
+    result is :made(link) and link.terms == Terms { name, giver, month: @month }
   }
 
-  claim every who: Identity, name: LinkName, role: Role {
-    @current().has_role(who, name, role)
-      == (before.has_role(who, name, role)
+  claim every who: Identity, link: LinkName, role: Role {
+    @current().has_role(who, link, role)
+      == (before.has_role(who, link, role)
         or (result is :made(_)
           and before.is_same_reader(who, giver)
-          and name == offer.name
+          and link == name
           and role == :giver))
   }
 
   claim if result is :made(_) { @current().links_made(giver) <= @policy.gifts }
   claim every who: Identity { @current().credits_used(who) == before.credits_used(who) }
-  claim every name: LinkName { @current().places_taken(name) == before.places_taken(name) }
+  claim every link: LinkName { @current().places_taken(link) == before.places_taken(link) }
   claim @month == old @month and @current().covers(before)
   claim @changed_only(@month, old @ledgers)
 
   edit ledger = @ledgers[@month]
-  if not ledger.can_read(giver, offer.article) { return :not_opened }
+  if not ledger.can_read(giver, article) { return :not_opened }
   if ledger.links_made(giver) >= @policy.gifts { return :refused }
 
-  ledger.add(:link_use(LinkUse { identity: giver, link: offer.name, role: :giver }))
-  terms = Terms { name: offer.name, giver, month: @month }
-  :made(gift_links.sign(@policy.gift_key, offer.article, terms))
+  ledger.add(:link_use(LinkUse { identity: giver, link: name, role: :giver }))
+  terms = Terms { name, giver, month: @month }
+  :made(gift_links.sign(@policy.gift_key, article, terms))
 }
 
-// A signed-in browser is first joined to its account, as for a read. The reader keeps the article.
-pub fn Node.refund(edit self, request: RefundRequest) -> RefundOutcome {
+// Undoes the charge for an article, which the reader keeps.
+pub fn Node.refund(edit self, visit: Visit) -> RefundOutcome {
   spec before = old @ledgers[@month]
-  spec identity = request.identity
-  spec account = request.account else identity
+  spec identity = visit.identity
+  spec account = visit.account else identity
   spec charged_before = before.charged_together(identity, account)
 
   // Only a charge is refunded, and it gives back one credit. Any other request isn't kept.
-  claim (result == :refunded) == charged_before.has(request.article)
+  claim (result == :refunded) == charged_before.has(visit.article)
   claim @current().credits_used(identity)
     == charged_before.size() - if result == :refunded { 1 } else { 0 }
   claim every what: Article {
-    @current().charged(identity).has(what) == (charged_before.has(what) and what != request.article)
+    @current().charged(identity).has(what) == (charged_before.has(what) and what != visit.article)
   }
 
   claim if result == :not_charged and before.is_same_reader(identity, account) {
@@ -460,9 +448,9 @@ pub fn Node.refund(edit self, request: RefundRequest) -> RefundOutcome {
   claim @current().is_same_reader(identity, account)
   claim @month == old @month and @current().covers(before)
 
-  if request.account is some(signed_in_as) { @sign_in(request.identity, signed_in_as) }
+  @join_account(visit)
   proof a_pool_is_charged_together(@ledgers[@month], before, identity, account)
-  @decide_refund(request.identity, request.article)
+  @decide_refund(visit.identity, visit.article)
 }
 
 // Decides from the histories as they're joined now.

@@ -3,7 +3,7 @@ import ./records { Grant }
 import ./test_helpers/newspaper { january, new_node }
 
 fn Node.read_by(edit self, identity: Str, article: Str, link: GiftLink? = none) -> Verdict {
-  @read(Request { identity: Identity(identity), article: Article(article), link }).verdict
+  @read(Visit { identity: Identity(identity), article: Article(article) }, link).verdict
 }
 
 test "a reader gets their allowance, and can reopen those articles after it's gone" {
@@ -57,12 +57,8 @@ test "one reader's gift and sign-in do nothing for another" {
 }
 
 fn Node.read_as_ann(edit self, browser: Str, article: Str, link: GiftLink? = none) -> Verdict {
-  @read(Request {
-    identity: Identity(browser),
-    article: Article(article),
-    link,
-    account: Identity("ann"),
-  }).verdict
+  visit = Visit { identity: Identity(browser), article: Article(article), account: Identity("ann") }
+  @read(visit, link).verdict
 }
 
 test "a signed-in browser shares its account's allowance, at a node that saw no sign-in" {
@@ -158,12 +154,7 @@ test "a restart keeps the month, and every grant, gift and sign-in" {
 }
 
 fn Node.give_tides(edit self, identity: Str, name: Str, account: Identity? = none) -> GiveOutcome {
-  @give(Offer {
-    identity: Identity(identity),
-    article: Article("tides"),
-    name: LinkName(name),
-    account,
-  })
+  @give(Visit { identity: Identity(identity), article: Article("tides"), account }, LinkName(name))
 }
 
 test "a reader makes so many links a month, to articles that they have, for no credit" {
@@ -204,7 +195,7 @@ fn link_from_ann(name: Str, month: Month = january) -> GiftLink {
 }
 
 fn Node.follow(edit self, identity: Str, link: GiftLink) -> Answer {
-  @read(Request { identity: Identity(identity), article: Article("tides"), link })
+  @read(Visit { identity: Identity(identity), article: Article("tides") }, link)
 }
 
 test "a link has so many places each month, and a join frees one" {
@@ -253,7 +244,7 @@ test "a link works in any month up to the one after its own, and has then expire
 }
 
 fn Node.refund_tides(edit self, identity: Str, account: Identity? = none) -> RefundOutcome {
-  @refund(RefundRequest { identity: Identity(identity), article: Article("tides"), account })
+  @refund(Visit { identity: Identity(identity), article: Article("tides"), account })
 }
 
 test "a refunded credit can be spent at once, and its article still opens for free" {

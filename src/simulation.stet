@@ -6,7 +6,7 @@ import ./gift_links { GiftLink, LinkName }
 import ./history { Article }
 import ./months { Month }
 import ./network { Faults, Region }
-import ./node { Node, Offer, GiveOutcome, Policy, RefundOutcome, RefundRequest, Request }
+import ./node { GiveOutcome, Node, Policy, RefundOutcome, Visit }
 import ./readers { Identity }
 import ./report
 import ./scenario { Give, Read, Scenario, Step }
@@ -95,34 +95,35 @@ fn Simulation.run(edit self, step: Step) -> Text {
 
 fn Simulation.read(edit self, region: Region, read: Read) -> Text {
   // The region is told the reader's own account, and no other.
-  claim before Cluster.read(_, _, sent) {
+  claim before Cluster.read(_, _, sent, _) {
     sent.identity == read.identity and sent.account == (old @accounts).get(read.identity)
   }
 
   @visitors.add(read.identity)
   var action = "{read.identity} reads {read.article}"
-  var request = Request {
+  var via: GiftLink? = none
+  visit = Visit {
     identity: read.identity,
     article: read.article,
     account: @accounts.get(read.identity),
   }
 
   if read.link_name is some(name) {
-    request.link = @links.get(name) else unsigned_link
+    via = @links.get(name) else unsigned_link
     action += " via {name}"
   }
 
-  answer = @cluster.read(region, request) else return unanswered(action)
+  answer = @cluster.read(region, visit, via) else return unanswered(action)
   node = @cluster.running(region)
   if answer.link is :ignored(problem) { action += " ({describe_problem(problem)})" }
   outcome = "{describe_verdict(answer.verdict)}, {report.balance(node, read.identity)}"
-  if request.account is some(account) { @audit.see_sign_in(node.month, read.identity, account) }
+  if visit.account is some(account) { @audit.see_sign_in(node.month, read.identity, account) }
   finding = @audit.see_decision(Decision {
     region,
     month: node.month,
     identity: read.identity,
     article: read.article,
-    terms: request.link?.terms,
+    terms: via?.terms,
     answer,
     is_during_split: @cluster.network.is_split(),
   })
@@ -139,17 +140,17 @@ fn Simulation.share(edit self, region: Region, link_name: LinkName, article: Art
 
 fn Simulation.give(edit self, region: Region, give: Give) -> Text {
   // The region is told the reader's own account, and no other.
-  claim before Cluster.give(_, _, sent) {
+  claim before Cluster.give(_, _, sent, _) {
     sent.identity == give.identity and sent.account == (old @accounts).get(give.identity)
   }
 
   Give { identity, link_name, article } = give
   @visitors.add(identity)
   action = "{identity} gives {article} as {link_name}"
-  offer = Offer { identity, article, name: link_name, account: @accounts.get(identity) }
-  outcome = @cluster.give(region, offer) else return unanswered(action)
+  visit = Visit { identity, article, account: @accounts.get(identity) }
+  outcome = @cluster.give(region, visit, link_name) else return unanswered(action)
   node = @cluster.running(region)
-  if offer.account is some(account) { @audit.see_sign_in(node.month, identity, account) }
+  if visit.account is some(account) { @audit.see_sign_in(node.month, identity, account) }
   if outcome is :made(link) {
     @links[link_name] = link
     terms = link.terms else panic("a reader's link has terms")
@@ -167,10 +168,10 @@ fn Simulation.refund(edit self, region: Region, identity: Identity, article: Art
 
   @visitors.add(identity)
   action = "{identity} asks for a refund of {article}"
-  request = RefundRequest { identity, article, account: @accounts.get(identity) }
-  outcome = @cluster.refund(region, request) else return unanswered(action)
+  visit = Visit { identity, article, account: @accounts.get(identity) }
+  outcome = @cluster.refund(region, visit) else return unanswered(action)
   node = @cluster.running(region)
-  if request.account is some(account) { @audit.see_sign_in(node.month, identity, account) }
+  if visit.account is some(account) { @audit.see_sign_in(node.month, identity, account) }
   if outcome == :refunded { @audit.see_refund(node.month, identity, article) }
   "{action}: {describe_refund(outcome)}, {report.balance(node, identity)}"
 }

@@ -39,56 +39,61 @@ pub proof fn nodes_agree_on_giving(
   ledgers_agree_on_giving(east.ledgers[month], west.ledgers[month], giver, link)
 }
 
-proof fn nodes_agree_on_a_link(east: Node, west: Node, request: Request, account: Identity) {
+proof fn nodes_agree_on_a_link(east: Node, west: Node, visit: Visit, via: GiftLink?) {
   require east.has_heard_from(west), west.has_heard_from(east)
   require east.policy == west.policy, east.month == west.month
 
-  claim east.link_status(request, account) == west.link_status(request, account)
+  claim east.link_status(visit, via) == west.link_status(visit, via)
 
-  nodes_agree_on_a_month(east, west, east.month, request.identity)
-  nodes_agree_on_a_month(east, west, east.month, account)
-  if request.link?.terms is some(terms) {
+  nodes_agree_on_a_month(east, west, east.month, visit.identity)
+  nodes_agree_on_a_month(east, west, east.month, visit.account else visit.identity)
+  if via?.terms is some(terms) {
     nodes_agree_on_giving(east, west, east.month, terms.giver, terms.name)
   }
 }
 
 // A claim can't call `read`, which edits, so this function makes the calls. It's never run.
-pub fn nodes_give_the_same_answer(take east: Node, take west: Node, request: Request) -> Bool {
+pub fn nodes_give_the_same_answer(
+  take east: Node,
+  take west: Node,
+  visit: Visit,
+  via: GiftLink?,
+) -> Bool {
   proved require east.has_heard_from(west) and west.has_heard_from(east)
   proved require east.policy == west.policy and east.month == west.month
 
   claim result
 
-  spec account = request.account else request.identity
-  proof nodes_agree_on_a_month(east, west, east.month, request.identity)
+  spec account = visit.account else visit.identity
+  proof nodes_agree_on_a_month(east, west, east.month, visit.identity)
   proof nodes_agree_on_a_month(east, west, east.month, account)
   proof pools_are_charged_alike(
     east.ledgers[east.month],
     west.ledgers[west.month],
-    request.identity,
+    visit.identity,
     account,
   )
-  proof nodes_agree_on_a_link(east, west, request, account)
-  east.credits_left(request.identity) == west.credits_left(request.identity)
-    and east.read(request) == west.read(request)
+  proof nodes_agree_on_a_link(east, west, visit, via)
+  east.credits_left(visit.identity) == west.credits_left(visit.identity)
+    and east.read(visit, via) == west.read(visit, via)
 }
 
 // The reader is left with just what they'd have had with no link. This is never run either.
 pub fn an_expired_or_own_link_gains_nothing(
   node: Node,
-  request: Request,
+  visit: Visit,
+  link: GiftLink,
   terms: Terms,
 ) -> ProofOnly<Bool> {
-  proved require request.link is some(link) and link.terms == terms
+  proved require link.terms == terms
   proved require node.month >= terms.month + 2
-    or node.current()
-      .is_either(terms.giver, request.identity, request.account else request.identity)
+    or node.current().is_either(terms.giver, visit.identity, visit.account else visit.identity)
 
   claim result
 
   var with_link = copy node, without_link = copy node
-  verdict = with_link.read(request).verdict
-  plain_verdict = without_link.read(Request { ..request, link: none }).verdict
+  verdict = with_link.read(visit, link).verdict
+  plain_verdict = without_link.read(visit).verdict
   proof_only(
     verdict == plain_verdict
       and verdict != :gifted

@@ -6,12 +6,12 @@ part of node
 // to refund, and it can still be read.
 pub fn a_refunded_article_stays_free(
   take node: Node,
-  request: RefundRequest,
+  visit: Visit,
   later: Node,
 ) -> ProofOnly<Bool> {
   claim result
 
-  outcome = node.refund(request)
+  outcome = node.refund(visit)
   spec is_later = later.continues(node) and later.month == node.month
   prove if is_later { later.current().covers(node.current()) } by {
     nothing_is_taken_back(node, later)
@@ -20,8 +20,8 @@ pub fn a_refunded_article_stays_free(
   proof_only(
     outcome == :not_charged
       or not is_later
-      or (later.current().can_read(request.identity, request.article)
-        and not later.current().charged(request.identity).has(request.article))
+      or (later.current().can_read(visit.identity, visit.article)
+        and not later.current().charged(visit.identity).has(visit.article))
   )
 }
 

@@ -1,7 +1,7 @@
 // A slow model of a whole run, and of what it prints, written from README.md and NOTES.md. It has
 // no logs or positions: a region that's asked for news sends everything that it knows.
 import ./model
-import ../test_helpers/plots { Event, Place, Plot, Visit, Weather, month_names }
+import ../test_helpers/plots { Event, Place, Plot, Reading, Weather, month_names }
 import ../test_helpers/samples { Account, Browser, SampleRecord, Story, Visitor }
 
 type Facts = Set<(Int, SampleRecord)>  // Each record has its month.
@@ -69,7 +69,7 @@ fn Office.follow_clock(edit self) -> Text {
 // Returns what the event prints.
 pub fn World.run(edit self, event: Event) -> Text {
   match event {
-    :read(visit) => @say(visit.place.name, @read(visit))
+    :read(reading) => @say(reading.place.name, @read(reading))
     :share(place, link, story) => @say(place.name, @share(place, link, story))
     :give(place, visitor, link, story) => @say(place.name, @give(place, visitor, link, story))
     :refund(place, visitor, story) => @say(place.name, @refund(place, visitor, story))
@@ -125,20 +125,20 @@ fn World.join_account(edit self, place: Place, visitor: Visitor) -> Visitor? {
   Visitor.signed_in(account)
 }
 
-fn World.read(edit self, visit: Visit) -> Text {
-  Visit { place, visitor, story, link } = visit
+fn World.read(edit self, reading: Reading) -> Text {
+  Reading { place, visitor, story, link } = reading
   @visitors.add(visitor)
-  var action = "{visitor.identity()} reads {story.name}{visit.via()}"
+  var action = "{visitor.identity()} reads {story.name}{reading.via()}"
   if not @offices[Int(place)].is_up { return "{action}: {no_answer}" }
 
   _ = @join_account(place, visitor)
   office = @offices[Int(place)]
   month = office.month
   known = in_month(office.known, month)
-  is_opened = @may_open(known, month, visit)
-  mark = @judge(visit, month, is_opened)
+  is_opened = @may_open(known, month, reading)
+  mark = @judge(reading, month, is_opened)
   if link is some(number) {
-    reason = @why_ignored(number, known, month, visit) else {
+    reason = @why_ignored(number, known, month, reading) else {
       if @given.has(number) and not model.was_given(known, visitor, story) {
         @record(place, :used_link(visitor, number, :guest))
       }
@@ -162,32 +162,38 @@ fn World.read(edit self, visit: Visit) -> Text {
   "{action}: {outcome}, {@balance(place, visitor)}{mark}"
 }
 
-fn World.why_ignored(self, link: Int, records: [SampleRecord], month: Int, visit: Visit) -> Text? {
-  if @links.get(link) != visit.story { return "not a valid link" }
+fn World.why_ignored(
+  self,
+  link: Int,
+  records: [SampleRecord],
+  month: Int,
+  reading: Reading,
+) -> Text? {
+  if @links.get(link) != reading.story { return "not a valid link" }
   (giver, made_in) = try @given.get(link)
   if month - made_in >= 2 { return "expired" }
-  if model.same_reader(records, giver).has(visit.visitor) { return "own link" }
+  if model.same_reader(records, giver).has(reading.visitor) { return "own link" }
 
-  needs_place = not model.was_given(records, visit.visitor, visit.story)
+  needs_place = not model.was_given(records, reading.visitor, reading.story)
   if needs_place and model.places_taken(records, link) >= @places { "link is full" } else { none }
 }
 
-fn World.may_open(self, records: [SampleRecord], month: Int, visit: Visit) -> Bool {
-  (visit.link is some(link) and @why_ignored(link, records, month, visit) is none)
-    or model.has_opened(records, visit.visitor, visit.story)
-    or model.credits_used(records, visit.visitor) < @allowance
+fn World.may_open(self, records: [SampleRecord], month: Int, reading: Reading) -> Bool {
+  (reading.link is some(link) and @why_ignored(link, records, month, reading) is none)
+    or model.has_opened(records, reading.visitor, reading.story)
+    or model.credits_used(records, reading.visitor) < @allowance
 }
 
 // Counts a decision that knowing everything would have changed, and returns its mark.
-fn World.judge(edit self, visit: Visit, month: Int, is_opened: Bool) -> Text {
-  if is_opened == @may_open(in_month(@happened, month), month, visit) { return "" }
+fn World.judge(edit self, reading: Reading, month: Int, is_opened: Bool) -> Text {
+  if is_opened == @may_open(in_month(@happened, month), month, reading) { return "" }
   if not is_opened {
     @needless_refusals += 1
     return " [for lack of news]"
   }
 
   edit extras = if @sides.is_empty() { @other_extras } else { @extras_in_splits }
-  Visit { place, visitor, story, .. } = visit
+  Reading { place, visitor, story, .. } = reading
   extras.push("{story.name} to {visitor.identity()}, by {place.name} in {month_names[month]}\n")
   " [extra]"
 }

@@ -8,11 +8,11 @@ pub type Place = east | west | north
 pub const month_names: List<Text> = ["2026-11", "2026-12", "2027-01", "2027-02", "2027-03"]
 const max_delay = 4
 
-pub data Visit { place: Place, visitor: Visitor, story: Story, link: Int? }
+pub data Reading { place: Place, visitor: Visitor, story: Story, link: Int? }
 pub data Weather { min_delay: Int = 1, max_delay: Int = 1, loss: Int = 0, repeats: Int = 0 }
 
 pub type Event =
-  | read(Visit)
+  | read(Reading)
   | share(Place, link: Int, Story)
   | give(Place, Visitor, link: Int, Story)
   | refund(Place, Visitor, Story)
@@ -36,8 +36,8 @@ pub fn Plot.text(self) -> Text {
 
 fn Event.line(self) -> Text {
   match self {
-    :read(visit) =>
-      "read {visit.place.name} {visit.visitor.identity()} {visit.story.name}{visit.via()}"
+    :read(reading) =>
+      "read {reading.place.name} {reading.visitor.identity()} {reading.story.name}{reading.via()}"
     :share(place, link, story) => "share {place.name} link-{link} {story.name}"
     :give(place, visitor, link, story) =>
       "give {place.name} {visitor.identity()} link-{link} {story.name}"
@@ -54,7 +54,7 @@ fn Event.line(self) -> Text {
   }
 }
 
-pub fn Visit.via(self) -> Text {
+pub fn Reading.via(self) -> Text {
   if @link is some(link) { " via link-{link}" } else { "" }
 }
 
@@ -101,7 +101,7 @@ fn Author.gift(edit self) -> List<Event> {
   for _ in 0..@rng.between(1, 2) {
     place = pick(edit @rng, Place.all)
     if @rng.chance(0.8) {
-      events.push(:read(Visit { place, visitor: giver, story, link: none }))
+      events.push(:read(Reading { place, visitor: giver, story, link: none }))
     }
 
     events.push(:give(place, giver, @links.size, story))
@@ -111,7 +111,7 @@ fn Author.gift(edit self) -> List<Event> {
   for _ in 0..@rng.between(0, 6) {
     (place, visitor) = (pick(edit @rng, Place.all), pick(edit @rng, visitors()))
     if @rng.chance(0.04) { events.push(:set_clocks(@rng.below(@month_count), [place])) }
-    events.push(:read(Visit { place, visitor, story, link: @links.size - 1 }))
+    events.push(:read(Reading { place, visitor, story, link: @links.size - 1 }))
   }
 
   events
@@ -119,30 +119,33 @@ fn Author.gift(edit self) -> List<Event> {
 
 // Someone asks for a refund of what they may have read, and may ask for it, or read it, elsewhere.
 fn Author.refund(edit self) -> List<Event> {
-  visit = @visit(pick(edit @rng, Place.all))
+  reading = @reading(pick(edit @rng, Place.all))
   elsewhere = pick(edit @rng, Place.all)
   var events = List<Event>()
 
   // Reading in every region at once can put them well over the limit.
   if @rng.chance(0.4) {
     for place in Place.all {
-      events.push(:read(Visit { ..visit, place, story: Story.all[Int(place)], link: none }))
+      events.push(:read(Reading { ..reading, place, story: Story.all[Int(place)], link: none }))
     }
 
     events.push(:wait(2))
   }
 
-  if @rng.chance(0.5) { events.push(:read(visit)) }
-  events.push(:refund(visit.place, visit.visitor, visit.story))
-  if @rng.chance(0.3) { events.push(:read(Visit { ..visit, place: elsewhere })) }
-  if @rng.chance(0.3) { events.push(:refund(elsewhere, visit.visitor, visit.story)) }
+  if @rng.chance(0.5) { events.push(:read(reading)) }
+  events.push(:refund(reading.place, reading.visitor, reading.story))
+  if @rng.chance(0.3) { events.push(:read(Reading { ..reading, place: elsewhere })) }
+  if @rng.chance(0.3) {
+    events.push(:refund(elsewhere, reading.visitor, reading.story))
+  }
+
   events
 }
 
 fn Author.event(edit self) -> Event {
   place = pick(edit @rng, Place.all)
   match @rng.below(60) {
-    0..=24 => :read(@visit(place))
+    0..=24 => :read(@reading(place))
     25 | 26 => {
       story = pick(edit @rng, Story.all)
       @links.push(story)
@@ -164,12 +167,12 @@ fn Author.event(edit self) -> Event {
   }
 }
 
-fn Author.visit(edit self, place: Place) -> Visit {
+fn Author.reading(edit self, place: Place) -> Reading {
   (visitor, story) = (pick(edit @rng, visitors()), pick(edit @rng, Story.all))
-  if @links.is_empty() or @rng.chance(0.8) { return Visit { place, visitor, story, link: none } }
+  if @links.is_empty() or @rng.chance(0.8) { return Reading { place, visitor, story, link: none } }
 
   link = @rng.below(@links.size)
-  Visit { place, visitor, story: if @rng.chance(0.6) { @links[link] } else { story }, link }
+  Reading { place, visitor, story: if @rng.chance(0.6) { @links[link] } else { story }, link }
 }
 
 fn Author.weather(edit self) -> Weather {
