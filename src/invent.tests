@@ -7,7 +7,8 @@ test "every made-up scenario is valid, and prints a decision for each read" (
   reader_count: ReaderCount,
 ) {
   text = scenario(seed, step_count, reader_count)
-  expect printed_by(text).count(" reads ") == parse(text).steps.count(step => step is :read(_, _))
+  expect printed_by(text).count(" reads ")
+    == parse(text).steps.count(step => step is :visit(_, _, _, :read(_)))
 }
 
 test "most made-up scenarios have a gift by a link that a reader gave" {

@@ -16,14 +16,12 @@ pub data Scenario {
   steps: List<Step> = [],
 }
 
-pub data Read { identity: Identity, article: Article, link_name: LinkName? = none }
-pub data Give { identity: Identity, link_name: LinkName, article: Article }
+// What a reader comes to a region to do with an article.
+pub type Purpose = read(via: LinkName?) | give(LinkName) | refund
 
 pub type Step =
-  | read(Region, Read)
+  | visit(Region, Identity, Article, Purpose)
   | share(Region, LinkName, Article)
-  | give(Region, Give)
-  | refund(Region, Identity, Article)
   | sign_in(Region, browser: Identity, account: Identity)
   | network(Faults)
   | split(sides: List<List<Region>>)
@@ -121,18 +119,13 @@ fn Parser.set_up(edit self, words: [Str]) {
 
 fn Parser.parse_step(edit self, words: [Str]) -> Step {
   match words {
-    ["read", region, identity, article] =>
-      :read(@region(region), Read { identity: Identity(identity), article: Article(article) })
+    ["read", region, identity, article] => @visit(region, identity, article, :read(none))
     ["read", region, identity, article, "via", link_name] => {
       if not @link_names.has(link_name) {
         fail Mistake { problem: "no earlier line shares a link called {link_name}" }
       }
 
-      :read(@region(region), Read {
-        identity: Identity(identity),
-        article: Article(article),
-        link_name: LinkName(link_name),
-      })
+      @visit(region, identity, article, :read(LinkName(link_name)))
     }
     ["share", region, name, article] => {
       link_name = @new_link_name(name)
@@ -140,14 +133,9 @@ fn Parser.parse_step(edit self, words: [Str]) -> Step {
     }
     ["give", region, identity, name, article] => {
       link_name = @new_link_name(name)
-      :give(@region(region), Give {
-        identity: Identity(identity),
-        link_name,
-        article: Article(article),
-      })
+      @visit(region, identity, article, :give(link_name))
     }
-    ["refund", region, identity, article] =>
-      :refund(@region(region), Identity(identity), Article(article))
+    ["refund", region, identity, article] => @visit(region, identity, article, :refund)
     ["sign-in", region, browser, account] => {
       if not is_browser(Identity(browser)) or is_browser(Identity(account)) {
         fail Mistake { problem: "a browser's name begins with anon-, and an account's doesn't" }
@@ -167,6 +155,10 @@ fn Parser.parse_step(edit self, words: [Str]) -> Step {
     ["show"] => :show
     else => fail misused(words[0])
   }
+}
+
+fn Parser.visit(self, region: Str, identity: Str, article: Str, take purpose: Purpose) -> Step {
+  :visit(@region(region), Identity(identity), Article(article), purpose)
 }
 
 fn Parser.new_link_name(edit self, name: Str) -> LinkName {

@@ -28,14 +28,11 @@ test "the limits on giving are set as the allowance is" {
 
 test "each kind of step" {
   (ann, tides) = (Identity("ann"), Article("tides"))
-  expect parse("regions east west\nshare west pass tides\nread east ann tides via pass").steps == [
-    :share(1, LinkName("pass"), tides),
-    :read(0, Read { identity: ann, article: tides, link_name: LinkName("pass") }),
-  ]
-  expect step("read north ann tides") == :read(2, Read { identity: ann, article: tides })
-  expect step("give west ann pass tides")
-    == :give(1, Give { identity: ann, link_name: LinkName("pass"), article: tides })
-  expect step("refund west ann tides") == :refund(1, ann, tides)
+  expect parse("regions east west\nshare west pass tides\nread east ann tides via pass").steps
+    == [:share(1, LinkName("pass"), tides), :visit(0, ann, tides, :read(LinkName("pass")))]
+  expect step("read north ann tides") == :visit(2, ann, tides, :read(none))
+  expect step("give west ann pass tides") == :visit(1, ann, tides, :give(LinkName("pass")))
+  expect step("refund west ann tides") == :visit(1, ann, tides, :refund)
   expect step("sign-in west anon-1 ann") == :sign_in(1, Identity("anon-1"), ann)
   expect step("network repeats 5% delay 0..4 loss 100%")
     == :network(Faults { min_delay: 0, max_delay: 4, loss: 100, repeats: 5 })
@@ -142,9 +139,9 @@ fn script_with_names_ending_in(letters: [Letter]) -> (List<List<Text>>, Scenario
   (identity, article) = (Identity(account), Article(story))
   steps: List<Step> = [
     :share(0, LinkName(link), article),
-    :read(0, Read { identity, article, link_name: LinkName(link) }),
-    :give(0, Give { identity, link_name: LinkName("my-{link}"), article }),
-    :refund(0, identity, article),
+    :visit(0, identity, article, :read(LinkName(link))),
+    :visit(0, identity, article, :give(LinkName("my-{link}"))),
+    :visit(0, identity, article, :refund),
     :sign_in(0, Identity(browser), identity),
     :set_clocks(2027 * 12 + 1, [0, 1]),
     :split([[0], [1]]),
@@ -241,8 +238,7 @@ fn expect_to_be_a_space_a_mistake_or_kept(char: Char) {
   }
 
   kept = if spaces.chars.any(space => space == char) { "" } else { "{char}" }
-  expect step(line)
-    == :read(0, Read { identity: Identity("ann{kept}"), article: Article("tides{kept}") })
+  expect step(line) == :visit(0, Identity("ann{kept}"), Article("tides{kept}"), :read(none))
 }
 
 test "each character after a name is one of the spaces, a mistake, or part of the name" {

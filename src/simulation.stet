@@ -9,7 +9,7 @@ import ./network { Faults, Region }
 import ./node { GiveOutcome, Node, Policy, RefundOutcome, Visit }
 import ./readers { Identity }
 import ./report
-import ./scenario { Give, Read, Scenario, Step }
+import ./scenario { Purpose, Scenario, Step }
 
 // The newspaper is fictional, so its key is no secret.
 const gift_key = "the key of a fictional newspaper"
@@ -61,10 +61,9 @@ fn Simulation.run(edit self, step: Step) -> Text {
   }
 
   match step {
-    :read(region, read) => @line(region, @read(region, read))
+    :visit(region, identity, article, purpose) =>
+      @line(region, @visit(region, identity, article, purpose))
     :share(region, link_name, article) => @line(region, @share(region, link_name, article))
-    :give(region, give) => @line(region, @give(region, give))
-    :refund(region, identity, article) => @line(region, @refund(region, identity, article))
     :sign_in(region, browser, account) => @line(region, @sign_in(region, browser, account))
     :crash(region) =>
       @line(region, if @cluster.crash(region) { "crashes" } else { "is already down" })
@@ -93,42 +92,74 @@ fn Simulation.run(edit self, step: Step) -> Text {
   }
 }
 
-fn Simulation.read(edit self, region: Region, read: Read) -> Text {
+// Takes the steps that every kind of visit has in common.
+fn Simulation.visit(
+  edit self,
+  region: Region,
+  identity: Identity,
+  article: Article,
+  purpose: Purpose,
+) -> Text {
   // The region is told the reader's own account, and no other.
-  claim before Cluster.read(_, _, sent, _) {
-    sent.identity == read.identity and sent.account == (old @accounts).get(read.identity)
+  spec own = Visit { identity, article, account: (old @accounts).get(identity) }
+  claim before Cluster.read(_, _, sent, _) { sent == own }
+  claim before Cluster.give(_, _, sent, _) { sent == own }
+  claim before Cluster.refund(_, _, sent) { sent == own }
+
+  @visitors.add(identity)
+  visit = Visit { identity, article, account: @accounts.get(identity) }
+
+  // A region that's up joins the browser to its account before it decides, so the audit does too.
+  if visit.account is some(account) and @cluster.node(region) is some(node) {
+    @audit.see_sign_in(node.month, identity, account)
   }
 
-  @visitors.add(read.identity)
-  var action = "{read.identity} reads {read.article}"
-  var via: GiftLink? = none
-  visit = Visit {
-    identity: read.identity,
-    article: read.article,
-    account: @accounts.get(read.identity),
+  // Each returns the rest of the visit's line, or none if the region is down.
+  outcome = match purpose {
+    :read(link_name) => @read(region, visit, link_name)
+    :give(link_name) => @give(region, visit, link_name)
+    :refund => @refund(region, visit)
   }
 
-  if read.link_name is some(name) {
-    via = @links.get(name) else unsigned_link
-    action += " via {name}"
-  }
+  action = describe_visit(visit, purpose)
+  if outcome is some(rest) { action + rest } else { unanswered(action) }
+}
 
-  answer = @cluster.read(region, visit, via) else return unanswered(action)
+fn Simulation.read(edit self, region: Region, visit: Visit, link_name: LinkName?) -> Text? {
+  via = link_name.map(name => copy (@links.get(name) else unsigned_link))
+  answer = try @cluster.read(region, visit, via)
   node = @cluster.running(region)
-  if answer.link is :ignored(problem) { action += " ({describe_problem(problem)})" }
-  outcome = "{describe_verdict(answer.verdict)}, {report.balance(node, read.identity)}"
-  if visit.account is some(account) { @audit.see_sign_in(node.month, read.identity, account) }
   finding = @audit.see_decision(Decision {
     region,
     month: node.month,
-    identity: read.identity,
-    article: read.article,
+    identity: visit.identity,
+    article: visit.article,
     terms: via?.terms,
     answer,
     is_during_split: @cluster.network.is_split(),
   })
 
-  "{action}: {outcome}{describe_finding(finding)}"
+  reason = if answer.link is :ignored(problem) { " ({describe_problem(problem)})" } else { "" }
+  balance = report.balance(node, visit.identity)
+  "{reason}: {describe_verdict(answer.verdict)}, {balance}{describe_finding(finding)}"
+}
+
+fn Simulation.give(edit self, region: Region, visit: Visit, link_name: LinkName) -> Text? {
+  outcome = try @cluster.give(region, visit, link_name)
+  if outcome is :made(link) {
+    @links[link_name] = link
+    terms = link.terms else panic("a reader's link has terms")
+    @audit.see_link(GivenLink { terms, article: visit.article })
+  }
+
+  ": {describe_give(outcome)}, {report.links_to_give(@cluster.running(region), visit.identity)}"
+}
+
+fn Simulation.refund(edit self, region: Region, visit: Visit) -> Text? {
+  outcome = try @cluster.refund(region, visit)
+  node = @cluster.running(region)
+  if outcome == :refunded { @audit.see_refund(node.month, visit.identity, visit.article) }
+  ": {describe_refund(outcome)}, {report.balance(node, visit.identity)}"
 }
 
 fn Simulation.share(edit self, region: Region, link_name: LinkName, article: Article) -> Text {
@@ -136,44 +167,6 @@ fn Simulation.share(edit self, region: Region, link_name: LinkName, article: Art
   node = @cluster.node(region) else return unanswered(action)
   @links[link_name] = node.make_gift_link(article)
   action
-}
-
-fn Simulation.give(edit self, region: Region, give: Give) -> Text {
-  // The region is told the reader's own account, and no other.
-  claim before Cluster.give(_, _, sent, _) {
-    sent.identity == give.identity and sent.account == (old @accounts).get(give.identity)
-  }
-
-  Give { identity, link_name, article } = give
-  @visitors.add(identity)
-  action = "{identity} gives {article} as {link_name}"
-  visit = Visit { identity, article, account: @accounts.get(identity) }
-  outcome = @cluster.give(region, visit, link_name) else return unanswered(action)
-  node = @cluster.running(region)
-  if visit.account is some(account) { @audit.see_sign_in(node.month, identity, account) }
-  if outcome is :made(link) {
-    @links[link_name] = link
-    terms = link.terms else panic("a reader's link has terms")
-    @audit.see_link(GivenLink { terms, article })
-  }
-
-  "{action}: {describe_give(outcome)}, {report.links_to_give(node, identity)}"
-}
-
-fn Simulation.refund(edit self, region: Region, identity: Identity, article: Article) -> Text {
-  // The region is told the reader's own account, and no other.
-  claim before Cluster.refund(_, _, sent) {
-    sent.identity == identity and sent.account == (old @accounts).get(identity)
-  }
-
-  @visitors.add(identity)
-  action = "{identity} asks for a refund of {article}"
-  visit = Visit { identity, article, account: @accounts.get(identity) }
-  outcome = @cluster.refund(region, visit) else return unanswered(action)
-  node = @cluster.running(region)
-  if visit.account is some(account) { @audit.see_sign_in(node.month, identity, account) }
-  if outcome == :refunded { @audit.see_refund(node.month, identity, article) }
-  "{action}: {describe_refund(outcome)}, {report.balance(node, identity)}"
 }
 
 fn Simulation.sign_in(edit self, region: Region, browser: Identity, account: Identity) -> Text {
@@ -215,6 +208,16 @@ fn Simulation.finish<E>(edit self, print: fn(Str) fails E) {
 }
 
 fn unanswered(action: Str) -> Text { "{action}: no answer, the region is down" }
+
+fn describe_visit(visit: Visit, purpose: Purpose) -> Text {
+  Visit { identity, article, .. } = visit
+  match purpose {
+    :read(none) => "{identity} reads {article}"
+    :read(some(link_name)) => "{identity} reads {article} via {link_name}"
+    :give(link_name) => "{identity} gives {article} as {link_name}"
+    :refund => "{identity} asks for a refund of {article}"
+  }
+}
 
 table describe_verdict(verdict: Verdict) -> Str {
   :charged  => "opened for a credit"
