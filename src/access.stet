@@ -75,6 +75,22 @@ pub fn write_down(edit ledger: Ledger, identity: Identity, article: Article, ans
     ledger.credits_used(identity) <= (old ledger).credits_used(identity)
   }
 
+  // Nobody is joined, and only this reader gains anything: this article, on the verdict's terms.
+  claim every a: Identity, b: Identity {
+    ledger.is_same_reader(a, b) == (old ledger).is_same_reader(a, b)
+  }
+
+  claim every who: Identity, what: Article {
+    is_this_read = what == article and (old ledger).is_same_reader(who, identity)
+    is_opened = is_this_read and answer.verdict is :charged | :gifted
+    is_gift = is_this_read and answer.verdict == :gifted
+    ledger.can_read(who, what) == ((old ledger).can_read(who, what) or is_opened)
+      and ledger.is_free(who, what) == ((old ledger).is_free(who, what) or is_gift)
+      and ledger.is_gifted(who, what) == ((old ledger).is_gifted(who, what) or is_gift)
+  }
+
+  claim ledger.covers(old ledger) and (old ledger).log().is_prefix_of(ledger.log())
+
   if answer.verdict.payment() is some(payment) {
     ledger.add(:grant(Grant { identity, article, payment }))
   }

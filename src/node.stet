@@ -1,6 +1,7 @@
 // The rules that one region's paywall follows. A node never waits for another.
 // This file has its state and how it takes in news, and each of its other jobs is a part in node/.
-part node/reading, node/giving, node/refunding, node/signing_in, node/clock, node/disk
+part node/reading, node/read_rules, node/giving, node/refunding, node/signing_in
+part node/clock, node/disk
 part proofs/answers, proofs/refunding, proofs/restarting
 
 import ./access { Answer, LinkStatus }
