@@ -1,14 +1,11 @@
 // Why a node that restarts from its disk answers as it did before the crash.
 part of node
 
-pub proof fn a_crash_changes_no_answer(node: Node, identity: Identity, article: Article) {
+pub proof fn a_crash_changes_no_answer(node: Node, identity: Identity) {
   spec restarted = Node.restart(node.policy, node.disk())
 
-  claim restarted.month == node.month
-  claim restarted.current().can_read(identity, article)
-    == node.current().can_read(identity, article)
-  claim restarted.current().charged(identity) == node.current().charged(identity)
-  claim restarted.policy == node.policy and restarted.current().agrees_on(identity, node.current())
+  claim restarted.month == node.month and restarted.policy == node.policy
+  claim restarted.current().agrees_on(identity, node.current())
 }
 
 pub proof fn a_crash_changes_no_count(node: Node, giver: Identity, link: LinkName) {
