@@ -7,7 +7,7 @@ import ./ledger { Ledger }
 import ./months { Month }
 import ./network { Region }
 import ./readers { Identity }
-import ./records { Grant, LinkUse, Record, are_joined, was_granted }
+import ./records { Grant, LinkUse, Record, are_joined, was_gifted, was_opened }
 
 pub data Decision {
   region: Region,
@@ -60,7 +60,7 @@ spec fn Audit.honors_link(self, decision: Decision) -> Bool {
   log = @log(decision.month)
   decision.month - terms.month < 2
     and not are_joined(log, decision.identity, terms.giver)
-    and (was_granted(log, decision.identity, decision.article, :gift)
+    and (was_gifted(log, decision.identity, decision.article)
       or @places_taken(decision.month, terms.name) < @places)
 }
 
@@ -92,7 +92,7 @@ pub fn Audit.see_decision(edit self, decision: Decision) -> Finding? {
   spec used_before = (old self).credits_used(month, decision.identity)
   spec link_works = (old self).honors_link(decision)
   spec was_entitled = link_works
-    or was_granted((old self).log(month), decision.identity, decision.article, :credit)
+    or was_opened((old self).log(month), decision.identity, decision.article)
     or used_before < old @allowance
 
   claim (result == :extra) == (decision.answer.verdict != :refused and not was_entitled)

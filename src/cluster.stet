@@ -9,7 +9,7 @@ import ./network { Envelope, Faults, Network, Region }
 import ./node { Disk, GiveOutcome, Node, Policy, RefundOutcome, Visit, past_months_kept }
 import ./positions { Positions }
 import ./readers { Identity }
-import ./records { Record, a_longer_log_implies_more, are_joined, follows_from, was_granted }
+import ./records { Record, a_longer_log_implies_more, are_joined, follows_from, was_opened }
 
 // `progress` has an entry for each region.
 type Running { node: Node, progress: List<Progress> }
@@ -31,8 +31,8 @@ spec fn Machine.log(self, month: Month) -> [Record] {
   }
 }
 
-spec fn Machine.has_granted(self, visit: Visit) -> Bool {
-  was_granted(@log(@month()), visit.identity, visit.article, :credit)
+spec fn Machine.has_opened(self, visit: Visit) -> Bool {
+  was_opened(@log(@month()), visit.identity, visit.article)
 }
 
 spec fn Machine.continues(self, before: Machine) -> Bool {
@@ -127,14 +127,14 @@ pub fn Cluster.read(edit self, region: Region, visit: Visit, via: GiftLink? = no
 
   // An article that's opened is written down, and one that's written down is never refused.
   claim if result is some(answer) {
-    @machines[region].has_granted(visit) == (answer.verdict != :refused)
-      and if (old @machines[region]).has_granted(visit) { answer.verdict != :refused }
+    @machines[region].has_opened(visit) == (answer.verdict != :refused)
+      and if (old @machines[region]).has_opened(visit) { answer.verdict != :refused }
   }
 
   // A browser's join is written down too, and it never pays for what its account has there.
   claim if result is some(answer) and visit.account is some(account) {
     are_joined(@machines[region].log(@machines[region].month()), visit.identity, account)
-      and if (old @machines[region]).has_granted(Visit { ..visit, identity: account }) {
+      and if (old @machines[region]).has_opened(Visit { ..visit, identity: account }) {
         answer.verdict == :reopened or answer.verdict == :gifted
       }
   }

@@ -2,7 +2,7 @@
 
 pub type Article = distinct Text
 
-// Each wins over those before it. A refund leaves the reader the article, for no credit.
+// How a reader came to have an article. A refund leaves them the article, for no credit.
 pub type Payment = credit | refund | gift
 
 pub type History {
@@ -24,7 +24,7 @@ pub fn History.is_free(self, article: Article) -> Bool {
 
 pub fn History.credits_used(self) -> Size { @charged.size }
 
-// The better payment wins, whichever came first, so the order of additions doesn't matter.
+// A gift wins over a refund, and both win over a credit, so the order of additions doesn't matter.
 pub fn History.add(edit self, article: Article, payment: Payment) {
   claim every each: Article { @has(each) == ((old self).has(each) or each == article) }
   claim every each: Article {

@@ -6,7 +6,9 @@ import ./history { Article, History }
 import ./journal { Journal }
 import ./link_index { LinkIndex }
 import ./readers { Identity, Readers }
-import ./records { Grant, LinkUse, Record, Role, are_joined, took_role, was_granted }
+import ./records {
+  Grant, LinkUse, Record, Role, are_joined, took_role, was_gifted, was_made_free, was_opened,
+}
 
 pub type Ledger {
   pub readonly journal: Journal,
@@ -18,13 +20,13 @@ pub type Ledger {
   // The index says exactly what the log does.
   claim every a: Identity, b: Identity { @is_same_reader(a, b) == are_joined(@log(), a, b) }
   claim every identity: Identity, article: Article {
-    @can_read(identity, article) == was_granted(@log(), identity, article, :credit)
+    @can_read(identity, article) == was_opened(@log(), identity, article)
   }
   claim every identity: Identity, article: Article {
-    @is_free(identity, article) == was_granted(@log(), identity, article, :refund)
+    @is_free(identity, article) == was_made_free(@log(), identity, article)
   }
   claim every identity: Identity, article: Article {
-    @is_gifted(identity, article) == was_granted(@log(), identity, article, :gift)
+    @is_gifted(identity, article) == was_gifted(@log(), identity, article)
   }
   claim every identity: Identity, link: LinkName, role: Role {
     @has_role(identity, link, role) == took_role(@log(), identity, link, role)

@@ -24,9 +24,7 @@ pub spec fn are_joined(log: [Record], a: Identity, b: Identity) -> Bool {
   }
 }
 
-// Whether the reader was granted the article, under any of their identities, for this payment or a
-// better one. So with `:credit` any grant counts, with `:refund` any that uses no credit does, and
-// with `:gift` only a gift does.
+// Whether the reader was granted the article for just this payment, under any of their identities.
 pub spec fn was_granted(
   log: [Record],
   identity: Identity,
@@ -38,13 +36,27 @@ pub spec fn was_granted(
   was_granted(earlier, identity, article, payment) or match last {
     :grant(grant) => grant.article == article
       and are_joined(earlier, identity, grant.identity)
-      and (grant.payment == payment or grant.payment == :gift or payment == :credit)
+      and grant.payment == payment
     :sign_in(browser, account) => (are_joined(earlier, identity, browser)
         and was_granted(earlier, account, article, payment))
       or (are_joined(earlier, identity, account)
         and was_granted(earlier, browser, article, payment))
     :link_use(_) => false
   }
+}
+
+pub spec fn was_gifted(log: [Record], identity: Identity, article: Article) -> Bool {
+  was_granted(log, identity, article, :gift)
+}
+
+// Whether the reader has the article for no credit.
+pub spec fn was_made_free(log: [Record], identity: Identity, article: Article) -> Bool {
+  was_gifted(log, identity, article) or was_granted(log, identity, article, :refund)
+}
+
+// Whether the reader has the article, however it was paid for.
+pub spec fn was_opened(log: [Record], identity: Identity, article: Article) -> Bool {
+  was_made_free(log, identity, article) or was_granted(log, identity, article, :credit)
 }
 
 // Whether the reader made the link or took a place on it, under any of their identities.
@@ -64,7 +76,11 @@ pub spec fn took_role(log: [Record], identity: Identity, link: LinkName, role: R
 // Whether the log has the record, or others that say as much.
 pub spec fn follows_from(log: [Record], record: Record) -> Bool {
   match record {
-    :grant(grant) => was_granted(log, grant.identity, grant.article, grant.payment)
+    :grant(grant) => match grant.payment {
+      :credit => was_opened(log, grant.identity, grant.article)
+      :refund => was_made_free(log, grant.identity, grant.article)
+      :gift => was_gifted(log, grant.identity, grant.article)
+    }
     :sign_in(browser, account) => are_joined(log, browser, account)
     :link_use(used) => took_role(log, used.identity, used.link, used.role)
   }

@@ -55,15 +55,15 @@ proof fn knows_what_follows(ledger: Ledger, log: [Record]) {
   }
 
   claim every identity: Identity, article: Article {
-    if was_granted(log, identity, article, :credit) { ledger.can_read(identity, article) }
+    if was_opened(log, identity, article) { ledger.can_read(identity, article) }
   }
 
   claim every identity: Identity, article: Article {
-    if was_granted(log, identity, article, :refund) { ledger.is_free(identity, article) }
+    if was_made_free(log, identity, article) { ledger.is_free(identity, article) }
   }
 
   claim every identity: Identity, article: Article {
-    if was_granted(log, identity, article, :gift) { ledger.is_gifted(identity, article) }
+    if was_gifted(log, identity, article) { ledger.is_gifted(identity, article) }
   }
 
   claim every identity: Identity, link: LinkName, role: Role {
