@@ -59,7 +59,7 @@ pub fn Ledger.replay(journal: Journal) -> Ledger {
   for at, version in journal.versions() {
     invariant ledger.log() == journal.records()[..at]
 
-    ledger.advance(version.last(), version)
+    ledger.advance(version)
   }
 
   ledger
@@ -260,70 +260,42 @@ pub fn Ledger.add(edit self, record: Record) {
   claim every link: LinkName { @places_taken(link) == (old self).places_after(link, record) }
 
   if @knows(record) { return }
-  var longer = @journal
+  var longer = @journal  // A copy of a journal shares its records, so this is cheap.
   longer.push(record)
-  @advance(record, longer)
+  @advance(longer)
 }
 
-// Moves on to a journal that has one more record, and brings the index up to date with it.
-fn Ledger.advance(edit self, record: Record, take longer: Journal) {
-  proved require longer.records() == @log() + [record]
+// Moves on to a journal that has one more record, and brings the index up to date with that record.
+// It takes the journal, and doesn't push the record itself, so that `replay` can pass one whose
+// records are shared. If each restart made its own copy, news on its way would keep them all alive.
+fn Ledger.advance(edit self, take longer: Journal) {
+  proved require longer.size > 0 and longer.records() == @log() + [longer.last()]
 
-  claim @log() == (old self).log() + [record]
-  claim @knows(record)
-  claim every link: LinkName { @places_taken(link) == (old self).places_after(link, record) }
-
-  match record {
-    :grant(grant) => @add_grant(grant, longer)
-    :sign_in(browser, account) => @add_sign_in(browser, account, longer)
-    :link_use(used) => @add_link_use(used, longer)
-  }
-}
-
-fn Ledger.add_grant(edit self, grant: Grant, take longer: Journal) {
-  proved require longer.records() == @log() + [Record.grant(grant)]
-
-  claim @log() == (old self).log() + [Record.grant(grant)]
-  claim @knows(:grant(grant))
-
-  edit history = @histories.get_or_insert(@readers.leader(grant.identity), History())
-  history.add(grant.article, grant.payment)
-  @journal = longer
-}
-
-fn Ledger.add_sign_in(edit self, browser: Identity, account: Identity, take longer: Journal) {
-  proved require longer.records() == @log() + [Record.sign_in(browser, account)]
-
-  claim @log() == (old self).log() + [Record.sign_in(browser, account)]
-  claim @is_same_reader(browser, account)
+  claim @log() == (old longer).records()
+  claim @knows((old longer).last())
   claim every link: LinkName {
-    @places_taken(link) == (old self).places_if_joined(link, browser, account)
+    @places_taken(link) == (old self).places_after(link, (old longer).last())
   }
 
-  if not @is_same_reader(browser, account) {
-    join = @readers.join(browser, account)
-    absorbed = @histories.swap_remove(join.absorbed) else History()
-    @histories.get_or_insert(join.kept, History()).absorb(absorbed)
-    @givers.follow(join)
-    @guests.follow(join)
-  }
-
-  @journal = longer
-}
-
-fn Ledger.add_link_use(edit self, used: LinkUse, take longer: Journal) {
-  proved require longer.records() == @log() + [Record.link_use(used)]
-
-  claim @log() == (old self).log() + [Record.link_use(used)]
-  claim @knows(:link_use(used))
-  claim every link: LinkName {
-    @places_taken(link) == (old self).places_after(link, :link_use(used))
-  }
-
-  reader = @readers.leader(used.identity)
-  match used.role {
-    :giver => @givers.add(reader, used.link)
-    :guest => @guests.add(reader, used.link)
+  match longer.last() {
+    :grant(grant) => {
+      edit history = @histories.get_or_insert(@readers.leader(grant.identity), History())
+      history.add(grant.article, grant.payment)
+    }
+    :sign_in(browser, account) => if not @is_same_reader(browser, account) {
+      join = @readers.join(browser, account)
+      absorbed = @histories.swap_remove(join.absorbed) else History()
+      @histories.get_or_insert(join.kept, History()).absorb(absorbed)
+      @givers.follow(join)
+      @guests.follow(join)
+    }
+    :link_use(used) => {
+      reader = @readers.leader(used.identity)
+      match used.role {
+        :giver => @givers.add(reader, used.link)
+        :guest => @guests.add(reader, used.link)
+      }
+    }
   }
 
   @journal = longer
