@@ -144,12 +144,11 @@ fn Parser.parse_step(edit self, words: [Str]) -> Step {
       :sign_in(@region(region), Identity(browser), Identity(account))
     }
     ["network", ..] => :network(parse_faults(words[1..]))
-    ["split", _, ..] => :split(@parse_sides(words[1..].join(" ")))
+    ["split", _, ..] => :split(@parse_sides(words[1..]))
     ["heal"] => :heal
     ["crash", region] => :crash(@region(region))
     ["restart", region] => :restart(@region(region))
-    ["month", month] =>
-      :set_clocks(parse_month(month), List.filled_by(@scenario.regions.size, at => Region(at)))
+    ["month", month] => :set_clocks(parse_month(month), @all_regions())
     ["month", month, ..] => :set_clocks(parse_month(month), words[2..].map(name => @region(name)))
     ["wait", ticks] => :wait(parse_count(ticks))
     ["show"] => :show
@@ -173,11 +172,29 @@ fn Parser.region(self, name: Str) -> Region {
   @scenario.regions.find(name) else fail not_a("a region", name)
 }
 
+fn Parser.all_regions(self) -> List<Region> {
+  List.filled_by(@scenario.regions.size, at => Region(at))
+}
+
+// A | begins the next side, even in the middle of a word.
+fn names_on_each_side(words: [Str]) -> List<List<Str>> {
+  var sides = List<List<Str>>(), side = List<Str>()
+  for word in words {
+    for at, name in word.split('|').list() {
+      if at > 0 { sides.push(replace(edit side, [])) }
+      if not name.is_empty() { side.push(name) }
+    }
+  }
+
+  sides.push(side)
+  sides
+}
+
 // The regions that aren't named form the last side.
-fn Parser.parse_sides(self, text: Str) -> List<List<Region>> {
+fn Parser.parse_sides(self, words: [Str]) -> List<List<Region>> {
   var sides = List<List<Region>>(), named = Set<Region>()
-  for names in text.split('|') {
-    side = names.words().map(name => @region(name))
+  for names in names_on_each_side(words) {
+    side = names.map(name => @region(name))
     if side.is_empty() { fail misused("split") }
     for region in side {
       if not named.add(region) {
@@ -188,8 +205,7 @@ fn Parser.parse_sides(self, text: Str) -> List<List<Region>> {
     sides.push(side)
   }
 
-  rest =
-    List.filled_by(@scenario.regions.size, at => Region(at)).filter(region => not named.has(region))
+  rest = @all_regions().filter(region => not named.has(region))
   if not rest.is_empty() { sides.push(rest) }
   if sides.size < 2 { fail Mistake { problem: "a split needs two sides" } }
   sides

@@ -72,6 +72,13 @@ test "a mistake is reported with its line" {
   expect problem("month 2027-13") == "2: 2027-13 isn't a month such as 2027-01"
 }
 
+test "a | begins the next side wherever it stands, and no side may be empty" {
+  bar = each("|", " |", "| ", " | ", "\u{a0}|\u{a0}")
+  expect step("split north east{bar}west") == :split([[2, 0], [1]])
+  expect problem(each("split {bar}east", "split east{bar}", "split east{bar}{bar}west"))
+    == "2: expected: split REGION... [| REGION...]..."
+}
+
 test "a link's name is used once, by a give or a share" {
   (first, second) = (each("share east", "give east ann"), each("share west", "give west bob"))
   expect problem("{first} pass tides\n{second} pass vote")
