@@ -32,6 +32,15 @@ pub type Step =
   | wait(Ticks)
   | show
 
+// A setting comes before the first step, and has one value.
+table Setting | placeholder: Str {
+  allowance   | "COUNT"
+  gifts       | "COUNT"
+  places      | "COUNT"
+  seed        | "NUMBER"
+  start       | "YYYY-MM"
+}
+
 pub data BadLine { number: Int, problem: Text }
 type Mistake { problem: Text }
 
@@ -79,8 +88,8 @@ fn Parser.add_line(edit self, line: Str) {
 
   if @scenario.regions.is_empty() {
     @scenario.regions = parse_regions(words)
-  } else if words[0] is "allowance" | "gifts" | "places" | "seed" | "start" {
-    @set_up(words)
+  } else if Setting.from_name(words[0]) is some(setting) {
+    @set_up(setting, words[1..])
   } else {
     step = @parse_step(words)
     @scenario.steps.push(step)
@@ -102,18 +111,18 @@ fn parse_regions(words: [Str]) -> List<Text> {
   names
 }
 
-fn Parser.set_up(edit self, words: [Str]) {
+fn Parser.set_up(edit self, setting: Setting, values: [Str]) {
   if not @scenario.steps.is_empty() {
-    fail Mistake { problem: "{words[0]} has to come before the first step" }
+    fail Mistake { problem: "{setting.name} has to come before the first step" }
   }
 
-  match words {
-    ["allowance", count] => @scenario.allowance = parse_count(count)
-    ["gifts", count] => @scenario.gifts = parse_count(count)
-    ["places", count] => @scenario.places = parse_count(count)
-    ["seed", seed] => @scenario.seed = seed.to_u64() else fail not_a("a seed", seed)
-    ["start", month] => @scenario.start = parse_month(month)
-    else => fail misused(words[0])
+  [value] = values else fail expected("{setting.name} {setting.placeholder}")
+  match setting {
+    :allowance => @scenario.allowance = parse_count(value)
+    :gifts => @scenario.gifts = parse_count(value)
+    :places => @scenario.places = parse_count(value)
+    :seed => @scenario.seed = value.to_u64() else fail not_a("a seed", value)
+    :start => @scenario.start = parse_month(value)
   }
 }
 
@@ -252,34 +261,26 @@ fn parse_month(word: Str) -> Month {
 
 fn not_a(wanted: Str, word: Str) -> Mistake { Mistake { problem: "{word} isn't {wanted}" } }
 
+fn expected(form: Str) -> Mistake { Mistake { problem: "expected: {form}" } }
+
 fn misused(command: Str) -> Mistake {
-  Mistake {
-    problem: if usage(command) is some(form) {
-      "expected: {form}"
-    } else {
-      "{command} isn't a step"
-    },
-  }
+  form = usage(command) else return Mistake { problem: "{command} isn't a step" }
+  expected(form)
 }
 
 table usage(command: Str) -> Str? {
-  "allowance" => "allowance COUNT"
-  "gifts"     => "gifts COUNT"
-  "places"    => "places COUNT"
-  "seed"      => "seed NUMBER"
-  "start"     => "start YYYY-MM"
-  "read"      => "read REGION READER ARTICLE [via LINK]"
-  "share"     => "share REGION LINK ARTICLE"
-  "give"      => "give REGION READER LINK ARTICLE"
-  "refund"    => "refund REGION READER ARTICLE"
-  "sign-in"   => "sign-in REGION BROWSER ACCOUNT"
-  "network"   => "network [delay LOW..HIGH] [loss N%] [repeats N%]"
-  "split"     => "split REGION... [| REGION...]..."
-  "heal"      => "heal"
-  "crash"     => "crash REGION"
-  "restart"   => "restart REGION"
-  "month"     => "month YYYY-MM [REGION...]"
-  "wait"      => "wait TICKS"
-  "show"      => "show"
-  else        => none
+  "read"    => "read REGION READER ARTICLE [via LINK]"
+  "share"   => "share REGION LINK ARTICLE"
+  "give"    => "give REGION READER LINK ARTICLE"
+  "refund"  => "refund REGION READER ARTICLE"
+  "sign-in" => "sign-in REGION BROWSER ACCOUNT"
+  "network" => "network [delay LOW..HIGH] [loss N%] [repeats N%]"
+  "split"   => "split REGION... [| REGION...]..."
+  "heal"    => "heal"
+  "crash"   => "crash REGION"
+  "restart" => "restart REGION"
+  "month"   => "month YYYY-MM [REGION...]"
+  "wait"    => "wait TICKS"
+  "show"    => "show"
+  else      => none
 }

@@ -26,6 +26,11 @@ test "the limits on giving are set as the allowance is" {
   expect problem("heal\n{setting} 2") == "3: {setting} has to come before the first step"
 }
 
+test "a setting has just one value" {
+  (setting, form) = each(("allowance", "COUNT"), ("seed", "NUMBER"), ("start", "YYYY-MM"))
+  expect problem(each("{setting}", "{setting} 1 2")) == "2: expected: {setting} {form}"
+}
+
 test "each kind of step" {
   (ann, tides) = (Identity("ann"), Article("tides"))
   expect parse("regions east west\nshare west pass tides\nread east ann tides via pass").steps
