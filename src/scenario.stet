@@ -189,9 +189,11 @@ fn Parser.all_regions(self) -> List<Region> {
 fn names_on_each_side(words: [Str]) -> List<List<Str>> {
   var sides = List<List<Str>>(), side = List<Str>()
   for word in words {
-    for at, name in word.split('|').list() {
-      if at > 0 { sides.push(replace(edit side, [])) }
+    var follows_a_bar = false
+    for name in word.split('|') {
+      if follows_a_bar { sides.push(replace(edit side, [])) }
       if not name.is_empty() { side.push(name) }
+      follows_a_bar = true
     }
   }
 
