@@ -19,7 +19,7 @@ expect_text() {
 }
 
 here=$(dirname "$0")
-for name in split months; do
+for name in split months giving; do
   expect_exit 0 "$PROGRAM" play "$here/../scenarios/$name.txt"
   diff "$here/$name.out" out
 done
