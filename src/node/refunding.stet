@@ -46,6 +46,15 @@ pub fn Node.refund(edit self, visit: Visit) -> RefundOutcome {
 
   @join_account(visit)
   proof a_pool_is_charged_together(@ledgers[@month], before, identity, account)
+
+  // The join leaves any other reader apart, and with the charges that they had.
+  prove every who: Identity {
+    if not before.is_either(who, identity, account) {
+      not @current().is_same_reader(who, identity)
+        and @current().charged(who) == before.charged(who)
+    }
+  }
+
   @decide_refund(visit.identity, visit.article)
 }
 

@@ -94,6 +94,9 @@ pub fn an_expired_or_own_link_gains_nothing(
   var with_link = copy node, without_link = copy node
   verdict = with_link.read(visit, link).verdict
   plain_verdict = without_link.read(visit).verdict
+
+  // Both reads write down the same thing, which depends only on the verdict.
+  prove verdict == plain_verdict and verdict != :gifted
   proof_only(
     verdict == plain_verdict
       and verdict != :gifted
