@@ -22,9 +22,9 @@
    own, never gains me an article or a credit.
 10. **A charge is refunded once.** One charge gives me back one credit at most, however often and in
     however many regions I ask.
-11. **My refund covers all my names, and nobody else.** It undoes that month's charge for the article
-    even to a name that's joined to mine later. It changes no other reader's allowance, and none in
-    another month.
+11. **My refund covers all my names, and nobody else.** It undoes that month's charge for the
+    article even to a name that's joined to mine later. It changes no other reader's allowance, and
+    none in another month.
 12. **What I write is what's played.** Every word that I write outside a comment is played as I
     wrote it, or I'm told of a mistake. The kind of space or line end never changes what's played.
 13. **Memory keeps in step.** It grows with the messages plus the records, however slow the network

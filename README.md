@@ -14,6 +14,8 @@ A few words have a special meaning here:
 - When a browser signs in to an account, the two names are **joined** for that month. They become
   one **reader**, with one history and one allowance. So two people who sign in on one browser are
   one reader too.
+- A **gift link** opens one article for no credit. The newspaper can make one, and so can a reader,
+  whose link has only a few **places** for others to take.
 - A **record** is what a node writes down and passes on to the others: an article that was opened,
   a sign-in, a refund, a gift link that a reader made, or a place that someone took on such a link.
   Each record belongs to one month.
@@ -195,7 +197,7 @@ these reasons:
 | `(link is full)` | The reader needs a place, and the region knows of none free. |
 
 The totals list the links that readers made, each with its places, as in `4 taken (1 over)`. Those
-are counted for each month from all the records, even ones that the regions have dropped, and summed.
+are counted for each month from all the records, even ones that were dropped, and summed.
 
 ### Refunds
 A `refund` prints `refunded` if the region knows that the article is using one of the reader's
@@ -261,9 +263,9 @@ These are proved of one node, by what it knows:
   when it's expired, the reader's own or full. A reader who needs a place takes one, and no link or
   place goes beyond the limit. An expired link, or the reader's own, gets the same decision and
   leaves the same records as no link.
-- **Records.** No gift, refund or reader's place of the current month is ever taken away, and a
-  restart changes none of that month's answers or counts. Last month is kept, and the months before
-  it are dropped.
+- **Records.** No gift, refund or reader's place of the current month is ever taken away. A node
+  that restarts from its logs has the same month, and the same articles, charges, gifts, refunds,
+  joined names and counts of links and places in it. Last month is kept, and older ones are dropped.
 
 These are proved of the regions together:
 - **Visits.** A region that's up answers a give or a refund without the network, as it does a read.
@@ -291,8 +293,8 @@ These are only tested:
   through. The padding, the time taken to settle and the count of messages are only checked on fixed
   scenarios.
 - Memory grows with the messages plus the records, however slow the network is and however often
-  regions restart. Drawn runs with crashes, or with clocks hundreds of months apart, are played under
-  such a limit.
+  regions restart. Drawn runs with crashes, or with clocks hundreds of months apart, are played
+  under such a limit.
 - A link's signature is good for its own article, name, giver and month, and for no others.
 - A scenario is read as it was written, whatever its names, spaces, comments and line ends are.
 - The network has the timing and the rates of faults that it's given, and the exit codes are right.

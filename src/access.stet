@@ -1,4 +1,4 @@
-// The rule that decides one request, from what one ledger knows.
+// The rule that decides one read, from what one ledger knows.
 import ./gift_links { LinkName, Terms }
 import ./history { Article, Payment }
 import ./ledger { Ledger }

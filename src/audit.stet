@@ -14,7 +14,7 @@ pub data Decision {
   month: Month,
   identity: Identity,
   article: Article,
-  terms: Terms?,  // Those of the request's link, if a reader gave it.
+  terms: Terms?,  // Those of the read's link, if a reader gave it.
   answer: Answer,
   is_during_split: Bool,
 }
@@ -53,7 +53,7 @@ spec fn Audit.places_taken(self, month: Month, link: LinkName) -> Int {
   if @ledgers.get(month) is some(ledger) { ledger.places_taken(link) } else { 0 }
 }
 
-// Whether the request's link works, by all the records so far.
+// Whether the read's link works, by all the records so far.
 spec fn Audit.honors_link(self, decision: Decision) -> Bool {
   if decision.answer.link is :absent | :ignored(:invalid) { return false }
   terms = decision.terms else return true
