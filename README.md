@@ -255,9 +255,9 @@ These are proved of one node, by what it knows:
   can't spend a credit that the account lacks, unless its own gift or refund gives one back.
 - **Refunds.** A refund is made exactly when the article is using one of the reader's credits. It
   leaves them one charge fewer and the same articles and gifts, and changes no other reader's
-  charges. One that's `not charged` leaves no record but the browser's join. A refunded article is never
-  charged again that month, and news of any number of one reader's refunds of it returns one credit
-  at most, to that reader alone.
+  charges. One that's `not charged` leaves no record but the browser's join. A refunded article is
+  never charged again that month, and news of any number of one reader's refunds of it returns one
+  credit at most, to that reader alone.
 - **Links.** A link is made exactly when the reader has an account, the article and a link left to
   give. It's counted, and uses no credit or place. A link with a good signature is ignored exactly
   when it's expired, the reader's own or full. A reader who needs a place takes one, and no link or
