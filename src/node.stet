@@ -9,9 +9,9 @@ import ./gift_links { GiftKey, GiftLink, LinkName, Terms }
 import ./history { Article }
 import ./journal { Journal }
 import ./ledger {
-  Ledger, a_pool_gives_together, a_pool_is_charged_together, a_sign_in_pools,
-  knowing_the_log_is_enough, ledgers_agree, ledgers_agree_on_giving,
-  only_a_free_article_returns_a_credit, pools_are_charged_alike,
+  Ledger, a_join_leaves_others_alone, a_pool_gives_together, a_pool_is_charged_together,
+  a_sign_in_pools, covering_carries_on, knowing_the_log_is_enough, ledgers_agree,
+  ledgers_agree_on_giving, only_a_free_article_returns_a_credit, pools_are_charged_alike,
 }
 import ./months { Month }
 import ./readers { Identity, is_browser }

@@ -46,16 +46,11 @@ pub fn Node.refund(edit self, visit: Visit) -> RefundOutcome {
 
   @join_account(visit)
   proof a_pool_is_charged_together(@ledgers[@month], before, identity, account)
-
-  // The join leaves any other reader apart, and with the charges that they had.
-  prove every who: Identity {
-    if not before.is_either(who, identity, account) {
-      not @current().is_same_reader(who, identity)
-        and @current().charged(who) == before.charged(who)
-    }
-  }
-
-  @decide_refund(visit.identity, visit.article)
+  spec joined = @ledgers[@month]
+  proof a_join_leaves_others_alone(joined, before, identity, account)
+  outcome = @decide_refund(visit.identity, visit.article)
+  proof covering_carries_on(@ledgers[@month], joined, before)
+  outcome
 }
 
 // Decides from the histories as they're joined now.

@@ -72,3 +72,10 @@ proof fn knows_what_follows(ledger: Ledger, log: [Record]) {
 
   if log.size > 0 { knows_what_follows(ledger, log[..log.size - 1]) }
 }
+
+// What one change kept and the next keeps is still there after both.
+pub proof fn covering_carries_on(last: Ledger, middle: Ledger, first: Ledger) {
+  require last.covers(middle), middle.covers(first)
+
+  claim last.covers(first)
+}

@@ -71,3 +71,15 @@ pub proof fn pools_are_charged_alike(east: Ledger, west: Ledger, a: Identity, b:
   pigeonhole(in_east.keys(), article => article, in_west.keys())
   pigeonhole(in_west.keys(), article => article, in_east.keys())
 }
+
+pub proof fn a_join_leaves_others_alone(after: Ledger, before: Ledger, a: Identity, b: Identity) {
+  require every who: Identity {
+    if not before.is_either(who, a, b) { after.agrees_on(who, before) }
+  }
+
+  claim every who: Identity {
+    if not before.is_either(who, a, b) {
+      not after.is_same_reader(who, a) and after.charged(who) == before.charged(who)
+    }
+  }
+}
